@@ -6,6 +6,7 @@ pub module
 must not panic
 
 import ./span
+import ./vocabulary
 
 pub type UnitSize = span.UnitSize
 
@@ -14,3 +15,13 @@ pub type Count = span.Count
 pub type Span = span.Span
 pub type MixedSigns = span.MixedSigns
 pub type Unit = span.Unit
+
+pub type Vocabulary = vocabulary.Vocabulary
+pub type UnitWords = vocabulary.UnitWords
+pub type VocabularyError = vocabulary.VocabularyError
+
+// The usual English words and abbreviations, joined by "and".
+pub const english: Vocabulary = vocabulary.english
+
+// Returns the rows of `english`, for an application that wants to add words or drop units.
+pub fn english_rows() -> List<UnitWords> { vocabulary.english_rows() }

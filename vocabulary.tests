@@ -1,0 +1,60 @@
+fn unit_of(word: Str) -> Unit? {
+  if english.meaning(word) is some(:unit(unit)) { unit } else { none }
+}
+
+test unit_of {
+  "h"     => :hour
+  "weeks" => :week
+  "WEEKS" => :week
+  "Min"   => :minute
+  "m"     => :minute
+  "M"     => none
+  "Ms"    => none
+  "µs"    => :microsecond
+  "and"   => none
+  ""      => none
+}
+
+fn english_with(word: Str, unit: Unit) -> Vocabulary {
+  var rows = english_rows()
+  rows[Int(unit)].others.push(word)
+  Vocabulary(rows, ["and"])
+}
+
+test "short words can differ by case alone" {
+  words = english_with("M", :month)
+  expect words.meaning("M") == :unit(:month) and words.meaning("m") == :unit(:minute)
+}
+
+test "an accent matches however it was typed" {
+  expect english_with("année", :year).meaning("ANNE\u{301}E") == :unit(:year)
+  expect english_with("år", :year).meaning("a\u{30a}r") == :unit(:year)
+}
+
+test "a word can't have two meanings" {
+  expect english_with("m", :month) fails :two_meanings("m")
+  expect english_with("MIN", :month) fails :two_meanings("min")
+  expect english_with("and", :year) fails :two_meanings("and")
+  expect english_with("hours", :hour) succeeds
+}
+
+test "a word that couldn't be read back is refused" {
+  word = each("", "h2", "half day", "a\u{a0}b", "hr.", "a-b", "a−b", "a+", "a,b", "a:")
+  expect english_with(word, :hour) fails :not_a_word(word)
+  expect Vocabulary(english_rows(), [word]) fails :not_a_word(word)
+}
+
+test "a table has one row at most for a unit" {
+  rows = english_rows()
+  expect Vocabulary(rows + [rows[0]]) fails :repeated_unit(:year)
+}
+
+test "only months, days and seconds have to be in a table" {
+  unit = each(Unit.all)
+  rows = english_rows().filter(row => row.unit != unit)
+  if unit is :month | :day | :second {
+    expect Vocabulary(rows) fails :missing_unit(unit)
+  } else {
+    expect Vocabulary(rows).meaning(unit.name) is none
+  }
+}
