@@ -58,4 +58,9 @@ pub fn Number.fraction_times(self, factor: Factor) -> Int? {
   carry
 }
 
+// The number that all the digits spell, so 1.25 gives 125.
+pub spec fn Number.without_point(self) -> Int {
+  value_of_digits(@whole, 10) * ten_to(@fraction.size) + value_of_digits(@fraction, 10)
+}
+
 pub spec fn ten_to(exponent: Int) -> Int { Int(10).power(exponent) }

@@ -1,0 +1,73 @@
+// Adds up the parts of a duration. Every style is read into a Tally, so the rules about amounts are
+// all here.
+
+import ./number { Number, ten_to }
+import ./problem { Problem }
+import ./span { Count, Span, Unit }
+
+pub type Tally { pub readonly span: Span = Span.zero(), seen: Set<Unit> = Set() }
+
+pub fn Tally.new() -> Tally {
+  claim result.span == Span.zero() and every unit: Unit { not result.has(unit) }
+
+  Tally {}
+}
+
+pub fn Tally.has(self, unit: Unit) -> Bool { @seen.has(unit) }
+
+// Adds one part, such as 1.5 hours.
+pub fn Tally.add(edit self, number: Number, unit: Unit, is_negative: Bool) fails Problem {
+  // The new count is exactly total / scale.
+  spec scale = ten_to(number.fraction.size)
+  spec amount = number.without_point() * unit.size
+  spec total = (old self).span.get(unit.count) * scale + if is_negative { -amount } else { amount }
+
+  claim if succeeds { @span.get(unit.count) * scale == total }
+  claim every count: Count {
+    if count != unit.count { @span.get(count) == (old self).span.get(count) }
+  }
+
+  claim if (old self).has(unit) { fails :repeated_unit(_) }
+  claim if succeeds {
+    every other: Unit { @has(other) == (other == unit or (old self).has(other)) }
+  }
+
+  // A part is refused only for a reason that's true.
+  claim if fails :repeated_unit(_) { (old self).has(unit) }
+  claim if fails :inexact_fraction(_) { amount % scale != 0 }
+  claim if fails :overflow {
+    not Int.min_value() * scale <= total <= Int.max_value() * scale
+  }
+
+  claim if fails :mixed_signs {
+    Count.all.any(count => (old self).span.get(count).sign() == if is_negative { 1 } else { -1 })
+  }
+
+  if @has(unit) { fail :repeated_unit(unit) }
+  if has_other_sign(@span, is_negative) { fail :mixed_signs }
+  whole = number.whole_value() else fail :overflow
+  fraction = number.fraction_times(unit.size) else fail :inexact_fraction(unit)
+  magnitude = whole * unit.size + fraction
+  prove magnitude * scale == amount
+  prove total == (@span.get(unit.count) + if is_negative { -magnitude } else { magnitude }) * scale
+  @span = plus(@span, unit.count, magnitude, is_negative) else fail :overflow
+  @seen.add(unit)
+}
+
+fn has_other_sign(span: Span, is_negative: Bool) -> Bool {
+  if is_negative { span != Span.zero() and not span.is_negative() } else { span.is_negative() }
+}
+
+// Moves one count further from zero, or returns none if it would overflow.
+fn plus(span: Span, count: Count, magnitude: i128, is_negative: Bool) -> Span? {
+  require 0 <= magnitude <= 1 << 120, not has_other_sign(span, is_negative)
+
+  total = try Int.of(span.get(count) + if is_negative { -magnitude } else { magnitude })
+  Span(
+    months: if count == :months { total } else { span.months },
+    days: if count == :days { total } else { span.days },
+    nanoseconds: if count == :nanoseconds { total } else { span.nanoseconds },
+  ) catch _ {
+    never
+  }
+}
