@@ -11,6 +11,10 @@ pub type Factor = Int where 1 <= it <= 100_000_000_000_000_000
 
 fn is_digits(bytes: [u8]) -> Bool { bytes.all(byte => '0' <= byte <= '9') }
 
+pub fn Number.is_zero(self) -> Bool {
+  @whole.all(digit => digit == '0') and @fraction.all(digit => digit == '0')
+}
+
 // Returns the part before the point, or none if it's too large for any count.
 pub fn Number.whole_value(self) -> i128? {
   spec exact = value_of_digits(@whole, 10)

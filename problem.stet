@@ -2,15 +2,35 @@
 
 import ./span { Unit }
 
-pub type Problem = repeated_unit(Unit) | mixed_signs | inexact_fraction(Unit) | overflow
+pub type Problem =
+  | expected_number
+  | missing_unit
+  | unknown_unit
+  | repeated_unit(Unit)
+  | mixed_signs
+  | inexact_fraction(Unit)
+  | overflow
+  | ambiguous_comma
 
 Problem is Shown {
   fn text(self) -> Text {
     match self {
+      :expected_number => "expected a number"
+      :missing_unit => "this number needs a unit"
+      :unknown_unit => "this isn't a known unit"
       :repeated_unit(unit) => "{unit.name}s are given twice"
       :mixed_signs => "the parts have different signs"
       :inexact_fraction(unit) => "these {unit.name}s aren't a whole number of {unit.count.name}"
       :overflow => "the duration is too large"
+      :ambiguous_comma => "this comma could be a decimal point or a thousands separator"
     }
   }
+}
+
+// `start` and `end` are byte offsets, and `text[start..end]` is what's at fault. That's empty if
+// the text stops too soon.
+pub data ParseError { problem: Problem, start: Size, end: Size }
+
+ParseError is Shown {
+  fn text(self) -> Text { "at byte {@start}: {@problem}" }
 }

@@ -5,20 +5,30 @@ pub module
 
 must not panic
 
+import ./problem
+import ./reader
 import ./span
 import ./vocabulary
-
-pub type UnitSize = span.UnitSize
-
-pub type Count = span.Count
 
 pub type Span = span.Span
 pub type MixedSigns = span.MixedSigns
 pub type Unit = span.Unit
+pub type Count = span.Count
+pub type UnitSize = span.UnitSize
 
 pub type Vocabulary = vocabulary.Vocabulary
 pub type UnitWords = vocabulary.UnitWords
 pub type VocabularyError = vocabulary.VocabularyError
+
+pub type ParseError = problem.ParseError
+pub type Problem = problem.Problem
+
+// Reads the whole of a text as one duration, in whichever style it's written.
+pub fn parse(text: Str, words: Vocabulary) -> Span fails ParseError {
+  claim terminates
+
+  reader.read(text, words)
+}
 
 // The usual English words and abbreviations, joined by "and".
 pub const english: Vocabulary = vocabulary.english

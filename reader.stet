@@ -1,0 +1,64 @@
+// Reads text from left to right, and stops at its first fault. This file has what all the styles
+// share.
+
+part styles/worded
+
+import scan
+import ./number { Number }
+import ./problem { ParseError, Problem }
+import ./span { Span, Unit }
+import ./tally { Tally }
+import ./vocabulary { Vocabulary, is_word_char }
+
+const digits = ascii_set("0123456789")
+
+type Reader { scanner: scan.Scanner, tally: Tally = Tally() }
+
+pub fn read(text: Str, words: Vocabulary) -> Span fails ParseError {
+  var reader = Reader { scanner: scan.new(text) }
+  reader.skip_spaces()
+  reader.read_worded(words)
+  reader.tally.span
+}
+
+// Adds the part that was just read, which began at `start`.
+fn Reader.add(edit self, number: Number, unit: Unit, start: Size) fails ParseError {
+  @tally.add(number, unit, is_negative: false) catch problem { fail @error(problem, start) }
+}
+
+// Reads digits, and then a fraction if there's one of `points` with a digit after it.
+fn read_number(edit scanner: scan.Scanner, points: AsciiSet) -> Number? {
+  whole = scanner.eat_while(digits)
+  if not is_before_digit(scanner, points) {
+    return if whole.is_empty() { none } else { Number { whole: whole.bytes } }
+  }
+
+  _ = scanner.next()
+  Number { whole: whole.bytes, fraction: scanner.eat_while(digits).bytes }
+}
+
+// Whether one of `marks` comes next, and then a digit.
+fn is_before_digit(scanner: scan.Scanner, marks: AsciiSet) -> Bool {
+  scanner.rest.bytes is [mark, digit, ..] and marks.has(mark) and digit.is_digit()
+}
+
+fn Reader.skip_spaces(edit self) { _ = @scanner.eat_chars_while(char => char.is_space()) }
+
+// Whether only spaces are left.
+fn Reader.is_at_end(self) -> Bool {
+  var ahead = copy @scanner
+  _ = ahead.eat_chars_while(char => char.is_space())
+  ahead.is_at_end()
+}
+
+// Blames all that has been read since `start`.
+fn Reader.error(self, problem: Problem, start: Size) -> ParseError {
+  ParseError { problem, start, end: @scanner.offset() }
+}
+
+// Blames the word or the character that comes next.
+fn Reader.error_ahead(self, problem: Problem) -> ParseError {
+  var ahead = copy @scanner
+  if ahead.eat_chars_while(is_word_char).is_empty() { _ = ahead.next() }
+  ParseError { problem, start: @scanner.offset(), end: ahead.offset() }
+}

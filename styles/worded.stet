@@ -1,0 +1,60 @@
+// Reads numbers with unit words. The compact and worded styles differ only in their spacing and
+// their words, so one grammar covers both.
+
+part of reader
+
+fn Reader.read_worded(edit self, words: Vocabulary) fails ParseError {
+  var is_first = true
+  loop {
+    decreases @scanner.remaining()
+
+    @read_part(words, is_first)
+    if @is_at_end() { return }
+    @skip_separator(words)
+    is_first = false
+  }
+}
+
+fn Reader.read_part(edit self, words: Vocabulary, is_first: Bool) fails ParseError {
+  start = @scanner.offset()
+
+  // Only the first number may start with its point, or "1 hr.30 min" would have 0.3 minutes.
+  if not is_first and @scanner.rest.starts_with(".") { fail @error_ahead(:expected_number) }
+  number = read_number(edit @scanner, ".") else fail @error_ahead(:expected_number)
+  @refuse_comma()
+
+  // Zero is the same in every unit, so it doesn't need one.
+  if is_first and number.is_zero() and @is_at_end() { return }
+  @add(number, @read_unit(words, start), start)
+
+  // An abbreviation may end with a period.
+  if not is_before_digit(@scanner, ".") { _ = @scanner.eat(".") }
+}
+
+// Some people write 1,500 for 1500, and others for 1.5.
+fn Reader.refuse_comma(self) fails ParseError {
+  if is_before_digit(@scanner, ",") { fail @error_ahead(:ambiguous_comma) }
+}
+
+// Reads the unit of the number that began at `start`.
+fn Reader.read_unit(edit self, words: Vocabulary, start: Size) -> Unit fails ParseError {
+  missing = @error(:missing_unit, start)
+  @skip_spaces()
+  word_start = @scanner.offset()
+  word = @scanner.eat_chars_while(is_word_char)
+  if word.is_empty() { fail missing }
+  match words.meaning(word) {
+    some(:unit(unit)) => unit
+    some(:joiner) => fail missing
+    none => fail @error(:unknown_unit, word_start)
+  }
+}
+
+// Between two parts there may be a comma, a joiner, both or neither.
+fn Reader.skip_separator(edit self, words: Vocabulary) {
+  @skip_spaces()
+  if @scanner.eat(",") { @skip_spaces() }
+  var ahead = copy @scanner
+  if words.meaning(ahead.eat_chars_while(is_word_char)) == :joiner { @scanner = ahead }
+  @skip_spaces()
+}

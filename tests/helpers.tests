@@ -1,0 +1,50 @@
+import timespan { Problem, Span, UnitWords, Vocabulary, english }
+
+pub const second = 1_000_000_000
+pub const minute = 60 * second
+pub const hour = 60 * minute
+
+// Returns the months, days and nanoseconds of a text in English.
+pub fn counts(text: Str) -> (Int, Int, Int) {
+  span = timespan.parse(text, english)
+  (span.months, span.days, span.nanoseconds)
+}
+
+// Returns why a text is refused, and the text with brackets around the place.
+pub fn refusal(text: Str) -> (Problem, Text)? {
+  _ = timespan.parse(text, english) catch e {
+    return (e.problem, "{text[..e.start]}[{text[e.start..e.end]}]{text[e.end..]}")
+  }
+
+  none
+}
+
+// This table has only some of the units.
+pub fn german() -> Vocabulary {
+  Vocabulary(
+    [
+      UnitWords {
+        unit: :month,
+        short: "M",
+        singular: "Monat",
+        plural: "Monate",
+        others: ["Monaten"],
+      },
+      UnitWords { unit: :day, short: "T", singular: "Tag", plural: "Tage" },
+      UnitWords { unit: :hour, short: "Std", singular: "Stunde", plural: "Stunden" },
+      UnitWords { unit: :second, short: "s", singular: "Sekunde", plural: "Sekunden" },
+    ],
+    ["und"],
+  )
+}
+
+pub fn japanese() -> Vocabulary {
+  Vocabulary([
+    UnitWords { unit: :year, short: "年", singular: "年", plural: "年" },
+    UnitWords { unit: :month, short: "か月", singular: "か月", plural: "か月" },
+    UnitWords { unit: :day, short: "日", singular: "日", plural: "日" },
+    UnitWords { unit: :hour, short: "時間", singular: "時間", plural: "時間" },
+    UnitWords { unit: :minute, short: "分", singular: "分", plural: "分" },
+    UnitWords { unit: :second, short: "秒", singular: "秒", plural: "秒" },
+  ])
+}
