@@ -6,13 +6,14 @@ part styles/worded
 import scan
 import ./number { Number }
 import ./problem { ParseError, Problem }
+import ./signs { Sign, Signs, after_part }
 import ./span { Span, Unit }
 import ./tally { Tally }
 import ./vocabulary { Vocabulary, is_word_char }
 
 const digits = ascii_set("0123456789")
 
-type Reader { scanner: scan.Scanner, tally: Tally = Tally() }
+type Reader { scanner: scan.Scanner, signs: Signs = :no_parts, tally: Tally = Tally() }
 
 pub fn read(text: Str, words: Vocabulary) -> Span fails ParseError {
   var reader = Reader { scanner: scan.new(text) }
@@ -21,9 +22,19 @@ pub fn read(text: Str, words: Vocabulary) -> Span fails ParseError {
   reader.tally.span
 }
 
+// Takes account of the sign of the part that was just read, which began at `start`.
+fn Reader.apply_sign(edit self, sign: Sign, start: Size) fails ParseError {
+  @signs = after_part(@signs, sign) else fail @error(:mixed_signs, start)
+}
+
 // Adds the part that was just read, which began at `start`.
 fn Reader.add(edit self, number: Number, unit: Unit, start: Size) fails ParseError {
-  @tally.add(number, unit, is_negative: false) catch problem { fail @error(problem, start) }
+  @tally.add(number, unit, @signs.is_negative) catch problem { fail @error(problem, start) }
+}
+
+fn Reader.read_sign(edit self) -> Sign {
+  if @scanner.eat("+") { return :plus }
+  if @scanner.eat("-") or @scanner.eat("\u{2212}") { :minus } else { :bare }
 }
 
 // Reads digits, and then a fraction if there's one of `points` with a digit after it.

@@ -4,19 +4,20 @@
 part of reader
 
 fn Reader.read_worded(edit self, words: Vocabulary) fails ParseError {
-  var is_first = true
   loop {
     decreases @scanner.remaining()
 
-    @read_part(words, is_first)
+    @read_part(words)
     if @is_at_end() { return }
     @skip_separator(words)
-    is_first = false
   }
 }
 
-fn Reader.read_part(edit self, words: Vocabulary, is_first: Bool) fails ParseError {
+fn Reader.read_part(edit self, words: Vocabulary) fails ParseError {
+  is_first = @signs == :no_parts
   start = @scanner.offset()
+  sign = @read_sign()
+  @skip_spaces()
 
   // Only the first number may start with its point, or "1 hr.30 min" would have 0.3 minutes.
   if not is_first and @scanner.rest.starts_with(".") { fail @error_ahead(:expected_number) }
@@ -25,7 +26,9 @@ fn Reader.read_part(edit self, words: Vocabulary, is_first: Bool) fails ParseErr
 
   // Zero is the same in every unit, so it doesn't need one.
   if is_first and number.is_zero() and @is_at_end() { return }
-  @add(number, @read_unit(words, start), start)
+  unit = @read_unit(words, start)
+  @apply_sign(sign, start)
+  @add(number, unit, start)
 
   // An abbreviation may end with a period.
   if not is_before_digit(@scanner, ".") { _ = @scanner.eat(".") }
