@@ -10,6 +10,9 @@ pub type Problem =
   | mixed_signs
   | inexact_fraction(Unit)
   | overflow
+  | bad_clock
+  | ambiguous_clock
+  | ambiguous_sign
   | ambiguous_comma
 
 Problem is Shown {
@@ -22,6 +25,9 @@ Problem is Shown {
       :mixed_signs => "the parts have different signs"
       :inexact_fraction(unit) => "these {unit.name}s aren't a whole number of {unit.count.name}"
       :overflow => "the duration is too large"
+      :bad_clock => "a clock has at most three fields, and each after the first is from 00 to 59"
+      :ambiguous_clock => "this could be hours and minutes, or minutes and seconds"
+      :ambiguous_sign => "a clock after a negative part needs a minus of its own"
       :ambiguous_comma => "this comma could be a decimal point or a thousands separator"
     }
   }

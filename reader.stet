@@ -1,7 +1,7 @@
 // Reads text from left to right, and stops at its first fault. This file has what all the styles
 // share.
 
-part styles/worded
+part styles/clock, styles/worded
 
 import scan
 import ./number { Number }
@@ -13,10 +13,21 @@ import ./vocabulary { Vocabulary, is_word_char }
 
 const digits = ascii_set("0123456789")
 
-type Reader { scanner: scan.Scanner, signs: Signs = :no_parts, tally: Tally = Tally() }
+// What the caller knows that the text doesn't say.
+pub data Options {
+  // Without this, a clock with two fields is refused.
+  clock_start: ClockStart? = none,
+}
 
-pub fn read(text: Str, words: Vocabulary) -> Span fails ParseError {
-  var reader = Reader { scanner: scan.new(text) }
+type Reader {
+  scanner: scan.Scanner,
+  options: Options,
+  signs: Signs = :no_parts,
+  tally: Tally = Tally(),
+}
+
+pub fn read(text: Str, words: Vocabulary, options: Options) -> Span fails ParseError {
+  var reader = Reader { scanner: scan.new(text), options }
   reader.skip_spaces()
   reader.read_worded(words)
   reader.tally.span
@@ -39,6 +50,8 @@ fn Reader.read_sign(edit self) -> Sign {
 
 // Reads digits, and then a fraction if there's one of `points` with a digit after it.
 fn read_number(edit scanner: scan.Scanner, points: AsciiSet) -> Number? {
+  from scanner
+
   whole = scanner.eat_while(digits)
   if not is_before_digit(scanner, points) {
     return if whole.is_empty() { none } else { Number { whole: whole.bytes } }

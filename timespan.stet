@@ -20,14 +20,16 @@ pub type Vocabulary = vocabulary.Vocabulary
 pub type UnitWords = vocabulary.UnitWords
 pub type VocabularyError = vocabulary.VocabularyError
 
+pub type Options = reader.Options
+pub type ClockStart = reader.ClockStart
 pub type ParseError = problem.ParseError
 pub type Problem = problem.Problem
 
 // Reads the whole of a text as one duration, in whichever style it's written.
-pub fn parse(text: Str, words: Vocabulary) -> Span fails ParseError {
+pub fn parse(text: Str, words: Vocabulary, options: Options = Options {}) -> Span fails ParseError {
   claim terminates
 
-  reader.read(text, words)
+  reader.read(text, words, options)
 }
 
 // The usual English words and abbreviations, joined by "and".

@@ -22,6 +22,7 @@ fn Reader.read_part(edit self, words: Vocabulary) fails ParseError {
   // Only the first number may start with its point, or "1 hr.30 min" would have 0.3 minutes.
   if not is_first and @scanner.rest.starts_with(".") { fail @error_ahead(:expected_number) }
   number = read_number(edit @scanner, ".") else fail @error_ahead(:expected_number)
+  if @scanner.rest.starts_with(":") { return @read_clock(sign, number, start) }
   @refuse_comma()
 
   // Zero is the same in every unit, so it doesn't need one.

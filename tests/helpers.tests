@@ -1,18 +1,18 @@
-import timespan { Problem, Span, UnitWords, Vocabulary, english }
+import timespan { Options, Problem, Span, UnitWords, Vocabulary, english }
 
 pub const second = 1_000_000_000
 pub const minute = 60 * second
 pub const hour = 60 * minute
 
 // Returns the months, days and nanoseconds of a text in English.
-pub fn counts(text: Str) -> (Int, Int, Int) {
-  span = timespan.parse(text, english)
+pub fn counts(text: Str, options: Options = Options {}) -> (Int, Int, Int) {
+  span = timespan.parse(text, english, options)
   (span.months, span.days, span.nanoseconds)
 }
 
 // Returns why a text is refused, and the text with brackets around the place.
-pub fn refusal(text: Str) -> (Problem, Text)? {
-  _ = timespan.parse(text, english) catch e {
+pub fn refusal(text: Str, options: Options = Options {}) -> (Problem, Text)? {
+  _ = timespan.parse(text, english, options) catch e {
     return (e.problem, "{text[..e.start]}[{text[e.start..e.end]}]{text[e.end..]}")
   }
 

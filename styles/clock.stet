@@ -1,0 +1,50 @@
+// Reads a clock, such as 1:05:30 or 1:30. It's one part of a worded duration, so it can follow
+// days.
+
+part of reader
+
+// What the first field of a clock with two fields counts.
+pub type ClockStart = hours | minutes
+
+// Returns the units of a clock's fields, or none if they could be taken in two ways.
+fn clock_units(has_three_fields: Bool, start: ClockStart?) -> List<Unit>? {
+  claim (result is none) == (not has_three_fields and start is none)
+
+  if has_three_fields { return [:hour, :minute, :second] }
+  match try start {
+    :hours => [:hour, :minute]
+    :minutes => [:minute, :second]
+  }
+}
+
+// Reads the rest of a clock, whose sign and first field began at `start`.
+fn Reader.read_clock(edit self, sign: Sign, first: Number, start: Size) fails ParseError {
+  claim @scanner.remaining() <= old @scanner.remaining()
+
+  var fields: List<Number> = [first]
+  while @scanner.rest.starts_with(":") {
+    if fields.size == 3 or fields.any(field => not field.fraction.is_empty()) {
+      fail @error_ahead(:bad_clock)
+    }
+
+    _ = @scanner.next()
+    fields.push(@read_clock_field())
+  }
+
+  @refuse_comma()
+  units =
+    clock_units(fields.size == 3, @options.clock_start) else fail @error(:ambiguous_clock, start)
+
+  // Python prints minus one hour as "-1 day, 23:00:00", and SQL would read that as minus 47 hours.
+  if sign == :bare and @signs.is_negative { fail @error(:ambiguous_sign, start) }
+  @apply_sign(sign, start)
+  for at, field in fields { @add(field, units[at], start) }
+}
+
+// A field after a colon has two digits, since 1:5 could be 1:05 or a mistyped 1:50.
+fn Reader.read_clock_field(edit self) -> Number fails ParseError {
+  start = @scanner.offset()
+  field = read_number(edit @scanner, ".") else fail @error_ahead(:expected_number)
+  if field.whole is not ['0'..='5', _] { fail @error(:bad_clock, start) }
+  field
+}
