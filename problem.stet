@@ -10,6 +10,7 @@ pub type Problem =
   | mixed_signs
   | inexact_fraction(Unit)
   | overflow
+  | out_of_order
   | bad_clock
   | ambiguous_clock
   | ambiguous_sign
@@ -25,6 +26,7 @@ Problem is Shown {
       :mixed_signs => "the parts have different signs"
       :inexact_fraction(unit) => "these {unit.name}s aren't a whole number of {unit.count.name}"
       :overflow => "the duration is too large"
+      :out_of_order => "in ISO 8601 the longer units come first, and a time follows a T"
       :bad_clock => "a clock has at most three fields, and each after the first is from 00 to 59"
       :ambiguous_clock => "this could be hours and minutes, or minutes and seconds"
       :ambiguous_sign => "a clock after a negative part needs a minus of its own"

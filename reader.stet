@@ -1,7 +1,7 @@
 // Reads text from left to right, and stops at its first fault. This file has what all the styles
 // share.
 
-part styles/clock, styles/worded
+part styles/clock, styles/iso, styles/worded
 
 import scan
 import ./number { Number }
@@ -29,7 +29,7 @@ type Reader {
 pub fn read(text: Str, words: Vocabulary, options: Options) -> Span fails ParseError {
   var reader = Reader { scanner: scan.new(text), options }
   reader.skip_spaces()
-  reader.read_worded(words)
+  if reader.is_before_iso() { reader.read_iso() } else { reader.read_worded(words) }
   reader.tally.span
 }
 
@@ -43,9 +43,9 @@ fn Reader.add(edit self, number: Number, unit: Unit, start: Size) fails ParseErr
   @tally.add(number, unit, @signs.is_negative) catch problem { fail @error(problem, start) }
 }
 
-fn Reader.read_sign(edit self) -> Sign {
-  if @scanner.eat("+") { return :plus }
-  if @scanner.eat("-") or @scanner.eat("\u{2212}") { :minus } else { :bare }
+fn read_sign(edit scanner: scan.Scanner) -> Sign {
+  if scanner.eat("+") { return :plus }
+  if scanner.eat("-") or scanner.eat("\u{2212}") { :minus } else { :bare }
 }
 
 // Reads digits, and then a fraction if there's one of `points` with a digit after it.

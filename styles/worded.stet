@@ -16,7 +16,7 @@ fn Reader.read_worded(edit self, words: Vocabulary) fails ParseError {
 fn Reader.read_part(edit self, words: Vocabulary) fails ParseError {
   is_first = @signs == :no_parts
   start = @scanner.offset()
-  sign = @read_sign()
+  sign = read_sign(edit @scanner)
   @skip_spaces()
 
   // Only the first number may start with its point, or "1 hr.30 min" would have 0.3 minutes.

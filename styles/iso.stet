@@ -1,0 +1,70 @@
+// Reads ISO 8601 durations, such as P1Y2M or PT1H30M. Their letters don't come from the table.
+
+part of reader
+
+const iso_points = ascii_set(".,")
+
+table iso_unit(letter: Char, is_after_t: Bool) -> Unit? {
+  'y' | false => :year
+  'm' | false => :month
+  'w' | false => :week
+  'd' | false => :day
+  'h' | true  => :hour
+  'm' | true  => :minute
+  's' | true  => :second
+  _   | _     => none
+}
+
+fn Reader.is_before_iso(self) -> Bool {
+  var ahead = copy @scanner
+  _ = read_sign(edit ahead)
+  eat_letter(edit ahead, 'p')
+}
+
+fn Reader.read_iso(edit self) fails ParseError {
+  match read_sign(edit @scanner) {
+    :bare => {}
+    :plus => @signs = :positive
+    :minus => @signs = :minus_for_all
+  }
+
+  _ = eat_letter(edit @scanner, 'p')
+  var is_after_t = false, previous: Unit? = none
+  loop {
+    decreases @scanner.remaining()
+
+    if not is_after_t { is_after_t = eat_letter(edit @scanner, 't') }
+    previous = @read_iso_part(is_after_t, previous)
+    if @is_at_end() { return }
+  }
+}
+
+// Reads a number and its letter, and returns its unit.
+fn Reader.read_iso_part(edit self, is_after_t: Bool, previous: Unit?) -> Unit fails ParseError {
+  start = @scanner.offset()
+  sign = read_sign(edit @scanner)
+
+  // The standard makes a comma a decimal point, so here it has one meaning.
+  number = read_number(edit @scanner, iso_points) else fail @error_ahead(:expected_number)
+  letter_start = @scanner.offset()
+  missing = @error(:missing_unit, start)
+  letter = @scanner.next() else fail missing
+  if not is_word_char(letter) { fail missing }
+  unit = iso_unit(letter.lower_ascii(), is_after_t) else fail @error(:unknown_unit, letter_start)
+
+  // P1D30M is more likely to have lost its T than to mean 30 months.
+  if previous is some(before) and Int(unit) < Int(before) { fail @error(:out_of_order, start) }
+
+  // Only a minus before the P covers other parts. Java and Postgres write P-1Y2M for mixed signs.
+  @apply_sign(sign, start)
+  if @signs == :minus_on_first { @signs = :minus_on_each }
+  @add(number, unit, start)
+  unit
+}
+
+// Consumes a lower-case letter or its capital, if one comes next.
+fn eat_letter(edit scanner: scan.Scanner, letter: Char) -> Bool {
+  if scanner.peek()?.lower_ascii() != letter { return false }
+  _ = scanner.next()
+  true
+}
