@@ -1,6 +1,6 @@
 // Why a text was refused, and where.
 
-import ./span { Unit }
+import ./span { Count, Unit }
 
 pub type Problem =
   | expected_number
@@ -8,7 +8,7 @@ pub type Problem =
   | unknown_unit
   | repeated_unit(Unit)
   | mixed_signs
-  | inexact_fraction(Unit)
+  | inexact_fraction(Count)
   | overflow
   | out_of_order
   | bad_clock
@@ -24,7 +24,7 @@ Problem is Shown {
       :unknown_unit => "this isn't a known unit"
       :repeated_unit(unit) => "{unit.name}s are given twice"
       :mixed_signs => "the parts have different signs"
-      :inexact_fraction(unit) => "these {unit.name}s aren't a whole number of {unit.count.name}"
+      :inexact_fraction(count) => "this isn't a whole number of {count.name}"
       :overflow => "the duration is too large"
       :out_of_order => "in ISO 8601 the longer units come first, and a time follows a T"
       :bad_clock => "a clock has at most three fields, and each after the first is from 00 to 59"

@@ -17,6 +17,9 @@ const digits = ascii_set("0123456789")
 pub data Options {
   // Without this, a clock with two fields is refused.
   clock_start: ClockStart? = none,
+  // With this, 1.5 days is a day and 12 hours. Without it, that's refused, because half of a
+  // calendar day isn't always 12 hours.
+  splits_days: Bool = false,
 }
 
 type Reader {
@@ -40,7 +43,15 @@ fn Reader.apply_sign(edit self, sign: Sign, start: Size) fails ParseError {
 
 // Adds the part that was just read, which began at `start`.
 fn Reader.add(edit self, number: Number, unit: Unit, start: Size) fails ParseError {
-  @tally.add(number, unit, @signs.is_negative) catch problem { fail @error(problem, start) }
+  {
+    if @options.splits_days and unit.count == :days {
+      @tally.add_days_and_time(number, unit, @signs.is_negative)
+    } else {
+      @tally.add(number, unit, @signs.is_negative)
+    }
+  } catch problem {
+    fail @error(problem, start)
+  }
 }
 
 fn read_sign(edit scanner: scan.Scanner) -> Sign {

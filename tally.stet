@@ -5,6 +5,8 @@ import ./number { Number, ten_to }
 import ./problem { Problem }
 import ./span { Count, Span, Unit }
 
+const day_of_24_hours = 24 * Unit.hour.size
+
 pub type Tally { pub readonly span: Span = Span.zero(), seen: Set<Unit> = Set() }
 
 pub fn Tally.new() -> Tally {
@@ -43,15 +45,53 @@ pub fn Tally.add(edit self, number: Number, unit: Unit, is_negative: Bool) fails
     Count.all.any(count => (old self).span.get(count).sign() == if is_negative { 1 } else { -1 })
   }
 
-  if @has(unit) { fail :repeated_unit(unit) }
-  if has_other_sign(@span, is_negative) { fail :mixed_signs }
+  @admit(unit, is_negative)
   whole = number.whole_value() else fail :overflow
-  fraction = number.fraction_times(unit.size) else fail :inexact_fraction(unit)
+  fraction = number.fraction_times(unit.size) else fail :inexact_fraction(unit.count)
   magnitude = whole * unit.size + fraction
   prove magnitude * scale == amount
   prove total == (@span.get(unit.count) + if is_negative { -magnitude } else { magnitude }) * scale
   @span = plus(@span, unit.count, magnitude, is_negative) else fail :overflow
   @seen.add(unit)
+}
+
+// Adds days or weeks as `add` does, but takes what's left after the whole days as a fraction of 24
+// hours.
+pub fn Tally.add_days_and_time(edit self, number: Number, unit: Unit, is_negative: Bool)
+    fails Problem {
+  proved require unit.count == :days
+
+  // The part is exactly amount / scale nanoseconds.
+  spec scale = ten_to(number.fraction.size)
+  spec amount = number.without_point() * unit.size * day_of_24_hours
+
+  claim if succeeds {
+    direction = if is_negative { -1 } else { 1 }
+    more_days = direction * (@span.days - (old self).span.days)
+    more_time = direction * (@span.nanoseconds - (old self).span.nanoseconds)
+    (more_days * day_of_24_hours + more_time) * scale == amount and 0 <= more_time < day_of_24_hours
+  }
+
+  claim @span.months == (old self).span.months
+  claim if (old self).has(unit) { fails :repeated_unit(_) }
+  claim if succeeds {
+    every other: Unit { @has(other) == (other == unit or (old self).has(other)) }
+  }
+
+  @admit(unit, is_negative)
+  whole = number.whole_value() else fail :overflow
+  fraction =
+    number.fraction_times(unit.size * day_of_24_hours) else fail :inexact_fraction(:nanoseconds)
+  days = whole * unit.size + fraction / day_of_24_hours
+  with_days = plus(@span, :days, days, is_negative) else fail :overflow
+  @span = plus(with_days, :nanoseconds, fraction % day_of_24_hours, is_negative) else fail :overflow
+  @seen.add(unit)
+}
+
+// Checks that a part may join the others.
+fn Tally.admit(self, unit: Unit, is_negative: Bool) fails Problem {
+  if @has(unit) { fail :repeated_unit(unit) }
+  if has_other_sign(@span, is_negative) { fail :mixed_signs }
 }
 
 fn has_other_sign(span: Span, is_negative: Bool) -> Bool {

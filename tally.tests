@@ -17,9 +17,9 @@ test "each unit adds to its own count" {
 test "a fraction is carried only within its count" {
   expect sum([("1.5", :year)]) == Span(months: 18)
   expect sum([("2.0", :month)]) == Span(months: 2)
-  expect sum([("1.5", :month)]) fails :inexact_fraction(:month)
-  expect sum([("0.5", :week)]) fails :inexact_fraction(:week)
-  expect sum([("0.5", :nanosecond)]) fails :inexact_fraction(:nanosecond)
+  expect sum([("1.5", :month)]) fails :inexact_fraction(:months)
+  expect sum([("0.5", :week)]) fails :inexact_fraction(:days)
+  expect sum([("0.5", :nanosecond)]) fails :inexact_fraction(:nanoseconds)
 }
 
 test "a unit can't be repeated, even after a zero" {

@@ -51,6 +51,6 @@ test refusal {
   "-1 day, 23:00:00"        => (:ambiguous_sign, "-1 day, [23:00:00]")
   "-1 days +02:00:00"       => (:mixed_signs, "-1 days [+02:00:00]")
   "1 day -02:00:00"         => (:mixed_signs, "1 day [-02:00:00]")
-  "0:00:00.0000000001"      => (:inexact_fraction(:second), "[0:00:00.0000000001]")
+  "0:00:00.0000000001"      => (:inexact_fraction(:nanoseconds), "[0:00:00.0000000001]")
   "2562047:47:16.854775808" => (:overflow, "[2562047:47:16.854775808]")
 }

@@ -34,7 +34,7 @@ test refusal {
   "-P-1D"                  => (:mixed_signs, "-P[-1D]")
   "+P-1D"                  => (:mixed_signs, "+P[-1D]")
   "-P+1D"                  => (:mixed_signs, "-P[+1D]")
-  "P0.5M"                  => (:inexact_fraction(:month), "P[0.5M]")
+  "P0.5M"                  => (:inexact_fraction(:months), "P[0.5M]")
   "P768614336404564650Y8M" => (:overflow, "P768614336404564650Y[8M]")
 }
 

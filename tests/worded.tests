@@ -45,10 +45,10 @@ test refusal {
   "1e3s"                  => (:unknown_unit, "1[e]3s")
   "1h 5m 2 hours"         => (:repeated_unit(:hour), "1h 5m [2 hours]")
   "1,500 ms"              => (:ambiguous_comma, "1[,]500 ms")
-  "1y 1.5 months"         => (:inexact_fraction(:month), "1y [1.5 months]")
-  "0.1y"                  => (:inexact_fraction(:year), "[0.1y]")
-  "1.5d"                  => (:inexact_fraction(:day), "[1.5d]")
-  "1.0000000001s"         => (:inexact_fraction(:second), "[1.0000000001s]")
+  "1y 1.5 months"         => (:inexact_fraction(:months), "1y [1.5 months]")
+  "0.1y"                  => (:inexact_fraction(:months), "[0.1y]")
+  "1.5d"                  => (:inexact_fraction(:days), "[1.5d]")
+  "1.0000000001s"         => (:inexact_fraction(:nanoseconds), "[1.0000000001s]")
   "2562047h 48m 1s"       => (:overflow, "2562047h [48m] 1s")
   "99999999999999999999d" => (:overflow, "[99999999999999999999d]")
 }
