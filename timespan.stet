@@ -5,6 +5,7 @@ pub module
 
 must not panic
 
+import ./printer
 import ./problem
 import ./reader
 import ./span
@@ -30,6 +31,15 @@ pub fn parse(text: Str, words: Vocabulary, options: Options = Options {}) -> Spa
   claim terminates
 
   reader.read(text, words, options)
+}
+
+pub type Style = printer.Style
+
+// Writes a span so that `parse`, given the same table, returns it unchanged.
+pub fn print(duration: Span, style: Style, words: Vocabulary) -> Text {
+  claim terminates
+
+  printer.print(duration, style, words)
 }
 
 // The usual English words and abbreviations, joined by "and".

@@ -1,7 +1,7 @@
 // An application's table of unit words, which is used both to read and to print.
 
 import unicode
-import ./span { Unit }
+import ./span { Count, Unit }
 
 // The words for one unit. All of them are read. The compact style prints `short`, and the worded
 // style prints `singular` after a 1 and `plural` after any other number.
@@ -18,9 +18,10 @@ pub type Meaning = unit(Unit) | joiner
 pub type Vocabulary {
   rows: Map<Unit, UnitWords>,
   // This is the word that's printed before the last part, as "and" is in English.
-  joiner: Text?,
+  internal readonly joiner: Text?,
   meanings: Map<Text, Meaning>,
 }
+  claim every unit in needed_units { @rows.has(unit) }
 
 pub type VocabularyError =
   | not_a_word(Text)
@@ -44,28 +45,47 @@ const needed_units: List<Unit> = [:month, :day, :second]
 
 // Checks a table. Joiners are the words that may stand between two parts, such as "and".
 pub fn Vocabulary.new(rows: [UnitWords], joiners: [Text] = []) -> Vocabulary fails VocabularyError {
-  var vocabulary = Vocabulary { rows: Map(), joiner: joiners.first(), meanings: Map() }
+  var by_unit = Map<Unit, UnitWords>(), meanings = Map<Text, Meaning>()
   for row in rows {
-    if vocabulary.rows.has(row.unit) { fail :repeated_unit(row.unit) }
-    vocabulary.rows[row.unit] = row
-    for word in [row.short, row.singular, row.plural] { vocabulary.define(word, :unit(row.unit)) }
-    for word in row.others { vocabulary.define(word, :unit(row.unit)) }
+    if by_unit.has(row.unit) { fail :repeated_unit(row.unit) }
+    by_unit[row.unit] = row
+    for word in [row.short, row.singular, row.plural] {
+      define(edit meanings, word, :unit(row.unit))
+    }
+
+    for word in row.others { define(edit meanings, word, :unit(row.unit)) }
   }
 
-  for word in joiners { vocabulary.define(word, :joiner) }
-  for unit in needed_units {
-    if not vocabulary.rows.has(unit) { fail :missing_unit(unit) }
+  for word in joiners { define(edit meanings, word, :joiner) }
+  if needed_units.first_where(unit => not by_unit.has(unit)) is some(unit) {
+    fail :missing_unit(unit)
   }
 
-  vocabulary
+  Vocabulary { rows: by_unit, joiner: joiners.first(), meanings }
 }
 
-fn Vocabulary.define(edit self, word: Str, meaning: Meaning) fails VocabularyError {
+fn define(edit meanings: Map<Text, Meaning>, word: Str, meaning: Meaning) fails VocabularyError {
   if word.is_empty() or not word.char_list().all(is_word_char) { fail :not_a_word(word) }
-  if @meanings.get_or_insert(key(word), meaning) != meaning { fail :two_meanings(word) }
+  if meanings.get_or_insert(key(word), meaning) != meaning { fail :two_meanings(word) }
 }
 
 internal fn Vocabulary.meaning(self, word: Str) -> Meaning? { @meanings.get(key(word)) }
+
+internal fn Vocabulary.has(self, unit: Unit) -> Bool { @rows.has(unit) }
+
+internal fn Vocabulary.row(self, unit: Unit) -> read UnitWords {
+  proved require @has(unit)
+
+  @rows.get(unit) else never
+}
+
+// Returns the table's units for one count, longest first.
+internal fn Vocabulary.units_of(self, count: Count) -> List<Unit> {
+  claim every unit in result { unit.count == count and @has(unit) }
+  claim result.size > 0 and 1_000_000_000 % result[result.size - 1].size == 0
+
+  Unit.all.filter(unit => unit.count == count and @has(unit))
+}
 
 // A word is a run of anything that has no other job in a duration, so µs, 時間 and ′ are all words.
 pub fn is_word_char(char: Char) -> Bool {

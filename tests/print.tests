@@ -1,0 +1,41 @@
+import timespan { Span, Style, Unit, Vocabulary, english }
+import ./helpers { german, hour, japanese, minute, second }
+
+fn compact(months: Int, days: Int, nanoseconds: Int) -> Text {
+  timespan.print(Span(months, days, nanoseconds), :compact, english)
+}
+
+test compact {
+  0, 0, 0               => "0s"
+  0, 0, 90 * minute     => "1h30m"
+  0, 0, 36 * hour       => "36h"
+  14, 17, 1_002_003_004 => "1y2mo2w3d1s2ms3us4ns"
+  -1, -1, -1            => "-1mo1d1ns"
+  0, 0, Int.min_value() => "-2562047h47m16s854ms775us808ns"
+}
+
+fn worded(months: Int, days: Int, nanoseconds: Int) -> Text {
+  timespan.print(Span(months, days, nanoseconds), :worded, english)
+}
+
+test worded {
+  0, 0, 0            => "0 seconds"
+  0, 0, second       => "1 second"
+  0, 17, 0           => "2 weeks and 3 days"
+  13, 0, 90 * minute => "1 year, 1 month, 1 hour and 30 minutes"
+  -1, -2, 0          => "-1 month and 2 days"
+}
+
+test "a span is printed in the units that the table has" {
+  span = Span(months: 14, days: 1, nanoseconds: hour + 90 * second + 250_000_000)
+  expect timespan.print(span, :worded, german()) == "14 Monate, 1 Tag, 1 Stunde und 90.25 Sekunden"
+  expect timespan.print(span, :compact, japanese()) == "1年2か月1日1時間1分30.25秒"
+  expect timespan.print(Span(nanoseconds: 1_500_000_000), :worded, german()) == "1.5 Sekunden"
+}
+
+test "what's too small for the table's units is a fraction of the smallest" {
+  words =
+    Vocabulary(timespan.english_rows().filter(row => row.unit is not :microsecond | :nanosecond))
+  expect timespan.print(Span(nanoseconds: second + 1), :worded, words)
+    == "1 second, 0.000001 milliseconds"
+}
