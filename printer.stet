@@ -4,12 +4,14 @@ import ./span { Count, Span, Unit }
 import ./terms { Term, split }
 import ./vocabulary { Vocabulary }
 
-pub type Style = compact | worded
+pub type Style = compact | worded | clock | iso
 
 pub fn print(span: Span, style: Style, words: Vocabulary) -> Text {
   match style {
     :compact => compact(span, words)
     :worded => worded(span, words)
+    :clock => clock(span, words)
+    :iso => iso(span)
   }
 }
 
@@ -30,6 +32,41 @@ fn worded(span: Span, words: Vocabulary) -> Text {
     }
 
     text += spelled_out(term, words)
+  }
+
+  text
+}
+
+// The clock always has three fields. It needs a sign of its own, so every part gets one.
+fn clock(span: Span, words: Vocabulary) -> Text {
+  var parts = List<Text>()
+  for term in terms_in(span, words) {
+    if term.unit.count != :nanoseconds { parts.push(abbreviated(term, words)) }
+  }
+
+  if span.nanoseconds != 0 or parts.is_empty() {
+    [hours, minutes, seconds] = split(span, :nanoseconds, [:hour, :minute, :second]) else never
+    parts.push("{hours.number()}:{minutes.number(2)}:{seconds.number(2)}")
+  }
+
+  parts.map(part => sign(span) + part).join(" ")
+}
+
+// Weeks are left out, since ISO 8601-1 doesn't let them stand beside other units.
+fn iso(span: Span) -> Text {
+  if span == Span.zero() { return "PT0S" }
+  years_and_months = lettered(split(span, :months, [:year, :month]), ["Y", "M"])
+  days = lettered(split(span, :days, [:day]), ["D"])
+  time = lettered(split(span, :nanoseconds, [:hour, :minute, :second]), ["H", "M", "S"])
+  "{sign(span)}P{years_and_months}{days}{if time.is_empty() { "" } else { "T" }}{time}"
+}
+
+fn lettered(terms: [Term], letters: [Str]) -> Text {
+  proved require terms.size == letters.size
+
+  var text = ""
+  for at, term in terms {
+    if not term.is_zero() { text += term.number() + letters[at] }
   }
 
   text

@@ -42,8 +42,9 @@ pub spec fn total_billionths(terms: [Term]) -> Int {
   terms.sum(term => (term.whole * billion + term.billionths) * term.unit.size)
 }
 
-// Returns the term's number, as in 90 or 1.25.
-pub fn Term.number(self) -> Text {
-  if @billionths == 0 { return "{@whole}" }
-  "{@whole}.{@billionths.zero_pad(9).trim_end_chars("0")}"
+// Returns the term's number, as in 90 or 1.25, with at least `width` digits before the point.
+pub fn Term.number(self, width: u8 = 1) -> Text {
+  whole = @whole.zero_pad(width)
+  if @billionths == 0 { return whole }
+  "{whole}.{@billionths.zero_pad(9).trim_end_chars("0")}"
 }

@@ -26,6 +26,33 @@ test worded {
   -1, -2, 0          => "-1 month and 2 days"
 }
 
+fn clock(months: Int, days: Int, nanoseconds: Int) -> Text {
+  timespan.print(Span(months, days, nanoseconds), :clock, english)
+}
+
+test clock {
+  0, 0, 0                          => "0:00:00"
+  0, 0, 90 * second                => "0:01:30"
+  0, 0, 100 * hour + 5_050_000_000 => "100:00:05.05"
+  0, 0, -1                         => "-0:00:00.000000001"
+  0, 3, 0                          => "3d"
+  14, 3, hour                      => "1y 2mo 3d 1:00:00"
+  -14, -3, -1 * hour               => "-1y -2mo -3d -1:00:00"
+}
+
+fn iso(months: Int, days: Int, nanoseconds: Int) -> Text {
+  timespan.print(Span(months, days, nanoseconds), :iso, english)
+}
+
+test iso {
+  0, 0, 0                       => "PT0S"
+  14, 0, 0                      => "P1Y2M"
+  0, 14, 0                      => "P14D"
+  0, 0, 2 * minute              => "PT2M"
+  1, 1, 36 * hour + 500_000_000 => "P1M1DT36H0.5S"
+  -1, -1, -1                    => "-P1M1DT0.000000001S"
+}
+
 test "a span is printed in the units that the table has" {
   span = Span(months: 14, days: 1, nanoseconds: hour + 90 * second + 250_000_000)
   expect timespan.print(span, :worded, german()) == "14 Monate, 1 Tag, 1 Stunde und 90.25 Sekunden"
