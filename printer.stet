@@ -16,11 +16,12 @@ pub fn print(span: Span, style: Style, words: Vocabulary) -> Text {
 }
 
 fn compact(span: Span, words: Vocabulary) -> Text {
-  sign(span) + terms_in(span, words).map(term => abbreviated(term, words)).join("")
+  sign(span)
+    + terms_in(span, :compact, words).map(term => with_word(term, :compact, words)).join("")
 }
 
 fn worded(span: Span, words: Vocabulary) -> Text {
-  terms = terms_in(span, words)
+  terms = terms_in(span, :worded, words)
   var text: Text = sign(span)
   for at, term in terms {
     if at > 0 {
@@ -31,7 +32,7 @@ fn worded(span: Span, words: Vocabulary) -> Text {
       }
     }
 
-    text += spelled_out(term, words)
+    text += with_word(term, :worded, words)
   }
 
   text
@@ -40,8 +41,8 @@ fn worded(span: Span, words: Vocabulary) -> Text {
 // The clock always has three fields. It needs a sign of its own, so every part gets one.
 fn clock(span: Span, words: Vocabulary) -> Text {
   var parts = List<Text>()
-  for term in terms_in(span, words) {
-    if term.unit.count != :nanoseconds { parts.push(abbreviated(term, words)) }
+  for term in terms_in(span, :clock, words) {
+    if term.unit.count != :nanoseconds { parts.push(with_word(term, :clock, words)) }
   }
 
   if span.nanoseconds != 0 or parts.is_empty() {
@@ -76,26 +77,35 @@ fn sign(span: Span) -> Str {
   if span.is_negative() { "-" } else { "" }
 }
 
-fn abbreviated(term: Term, words: Vocabulary) -> Text {
+fn with_word(term: Term, style: Style, words: Vocabulary) -> Text {
   proved require words.has(term.unit)
 
-  term.number() + words.row(term.unit).short
+  "{term.number()}{if style == :worded { " " } else { "" }}{word_for(term, style, words)}"
 }
 
-fn spelled_out(term: Term, words: Vocabulary) -> Text {
+fn word_for(term: Term, style: Style, words: Vocabulary) -> Str {
   proved require words.has(term.unit)
 
-  number = term.number()
   row = words.row(term.unit)
-  "{number} {if number == "1" { row.singular } else { row.plural }}"
+  if style != :worded { row.short } else if term.is_one() { row.singular } else { row.plural }
 }
 
 // Splits a span among the table's units, and leaves out those that it has none of.
-fn terms_in(span: Span, words: Vocabulary) -> List<Term> {
+fn terms_in(span: Span, style: Style, words: Vocabulary) -> List<Term> {
   claim every term in result { words.has(term.unit) }
 
-  if span == Span.zero() { return [Term { unit: :second, whole: 0, billionths: 0 }] }
+  if span == Span.zero() { return [Term.zero(:second)] }
   var terms = List<Term>()
   for count in Count.all { terms.append(split(span, count, words.units_of(count))) }
-  terms.filter(term => not term.is_zero())
+  terms.retain(term => not term.is_zero())
+
+  // The reader refuses 1y6m, so a year and six minutes is 1y0d6m.
+  if style != :clock
+      and terms is [first, next, ..]
+      and first.unit == :year
+      and words.could_mean_months(word_for(next, style, words)) {
+    terms.insert(1, Term.zero(:day))
+  }
+
+  terms
 }

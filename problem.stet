@@ -14,6 +14,7 @@ pub type Problem =
   | bad_clock
   | ambiguous_clock
   | ambiguous_sign
+  | ambiguous_unit
   | ambiguous_comma
 
 Problem is Shown {
@@ -30,6 +31,7 @@ Problem is Shown {
       :bad_clock => "a clock has at most three fields, and each after the first is from 00 to 59"
       :ambiguous_clock => "this could be hours and minutes, or minutes and seconds"
       :ambiguous_sign => "a clock after a negative part needs a minus of its own"
+      :ambiguous_unit => "here this could mean months or minutes"
       :ambiguous_comma => "this comma could be a decimal point or a thousands separator"
     }
   }

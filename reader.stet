@@ -27,6 +27,8 @@ type Reader {
   options: Options,
   signs: Signs = :no_parts,
   tally: Tally = Tally(),
+  // The error to give if a word that was read as minutes turns out to stand where months would.
+  doubtful_minutes: ParseError? = none,
 }
 
 pub fn read(text: Str, words: Vocabulary, options: Options) -> Span fails ParseError {

@@ -7,7 +7,11 @@ const billion = 1_000_000_000
 // A number of one unit, without its sign.
 pub data Term { unit: Unit, whole: u64, billionths: Int } where 0 <= billionths < billion
 
+pub fn Term.zero(unit: Unit) -> Term { Term { unit, whole: 0, billionths: 0 } }
+
 pub fn Term.is_zero(self) -> Bool { @whole == 0 and @billionths == 0 }
+
+pub fn Term.is_one(self) -> Bool { @whole == 1 and @billionths == 0 }
 
 // Splits one of a span's counts into a term for each of the units, which come longest first. What's
 // too small for the last unit becomes its fraction.

@@ -71,6 +71,12 @@ fn define(edit meanings: Map<Text, Meaning>, word: Str, meaning: Meaning) fails 
 
 internal fn Vocabulary.meaning(self, word: Str) -> Meaning? { @meanings.get(key(word)) }
 
+// Whether a word for minutes is also how the word for a month begins, as m is in English.
+internal fn Vocabulary.could_mean_months(self, word: Str) -> Bool {
+  @meaning(word) == :unit(:minute)
+    and unicode.name_key(@row(:month).singular).starts_with(unicode.name_key(word))
+}
+
 internal fn Vocabulary.has(self, unit: Unit) -> Bool { @rows.has(unit) }
 
 internal fn Vocabulary.row(self, unit: Unit) -> read UnitWords {

@@ -8,8 +8,15 @@ fn Reader.read_worded(edit self, words: Vocabulary) fails ParseError {
     decreases @scanner.remaining()
 
     @read_part(words)
-    if @is_at_end() { return }
+    if @is_at_end() { break }
     @skip_separator(words)
+  }
+
+  // Whoever writes 1y6m or 6m3d probably means months.
+  if @doubtful_minutes is some(error)
+      and @has_any([:year, :week, :day])
+      and not @tally.has(:month) {
+    fail error
   }
 }
 
@@ -47,12 +54,18 @@ fn Reader.read_unit(edit self, words: Vocabulary, start: Size) -> Unit fails Par
   word_start = @scanner.offset()
   word = @scanner.eat_chars_while(is_word_char)
   if word.is_empty() { fail missing }
+  if words.could_mean_months(word) and not @has_any([:week, :day, :hour]) {
+    @doubtful_minutes = @error(:ambiguous_unit, word_start)
+  }
+
   match words.meaning(word) {
     some(:unit(unit)) => unit
     some(:joiner) => fail missing
     none => fail @error(:unknown_unit, word_start)
   }
 }
+
+fn Reader.has_any(self, units: [Unit]) -> Bool { units.any(unit => @tally.has(unit)) }
 
 // Between two parts there may be a comma, a joiner, both or neither.
 fn Reader.skip_separator(edit self, words: Vocabulary) {

@@ -1,0 +1,31 @@
+import timespan { Span, UnitWords, Vocabulary, english }
+import ./helpers { counts, hour, minute, refusal }
+
+test refusal {
+  "1y6m"           => (:ambiguous_unit, "1y6[m]")
+  "6m 3d"          => (:ambiguous_unit, "6[m] 3d")
+  "1y2m3d4h"       => (:ambiguous_unit, "1y2[m]3d4h")
+  "2 m and 1 week" => (:ambiguous_unit, "2 [m] and 1 week")
+}
+
+test counts {
+  "6m"      => (0, 0, 6 * minute)
+  "6m 1h"   => (0, 0, 66 * minute)
+  "3d6m"    => (0, 3, 6 * minute)
+  "1y6min"  => (12, 0, 6 * minute)
+  "1y2mo6m" => (14, 0, 6 * minute)
+  "1y1h6m"  => (12, 0, hour + 6 * minute)
+}
+
+test "minutes are kept from being printed where months would be" {
+  span = Span(months: 12, nanoseconds: 6 * minute)
+  expect timespan.print(span, :compact, english) == "1y0d6m"
+  expect timespan.print(span, :worded, english) == "1 year and 6 minutes"
+  expect timespan.print(span, :clock, english) == "1y 0:06:00"
+}
+
+test "the doubt comes from the table's own words" {
+  var rows = timespan.english_rows().filter(row => row.unit != :month)
+  rows.push(UnitWords { unit: :month, short: "kk", singular: "kuukausi", plural: "kuukautta" })
+  expect timespan.parse("1y6m", Vocabulary(rows)) == Span(months: 12, nanoseconds: 6 * minute)
+}
