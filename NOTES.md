@@ -1,7 +1,7 @@
 # Notes
 
 ## Open questions about the spec
-- **Is 1.5 days exact?** The spec keeps days apart from exact time, and a calendar day can last 23 or 25 hours. So a fraction of a day is refused, unless the caller says that it's a fraction of 24 hours.
+- **Is 1.5 days exact?** The spec keeps days apart from exact time, and a calendar day can last 23 or 25 hours. So a fraction of a day is refused, unless the caller sets `splits_days`.
 - **Does the minus in `-1h 30m` cover both parts?** It does here, as in Go and the SQL standard. Postgres would subtract only the hour.
 - **Can a duration have counts of different signs?** No. Text with mixed signs is refused, so such a duration could never be read back, and none can be made.
 - **Can a table leave units out?** Any but months, days and seconds, without which some durations couldn't be printed.
@@ -13,3 +13,14 @@
 4. Text that could mean two things is refused. A bare 1:30 is read only if I've said what it starts with.
 5. A repeated unit or mixed signs are refused, and each error points to the place in the text.
 6. No text can crash or hang my program.
+
+## Other rules
+- A minus goes on the first part alone or on every part. A part's sign counts even if the part is zero, so `0h -30m` has mixed signs. In ISO 8601, only a minus before the P covers other parts.
+- Spaces of any kind may surround a duration, and the Unicode minus sign is a minus. Digits are ASCII.
+- Outside ISO 8601, parts may come in any order, and only the first may start with its point, as `.5h` does.
+- A clock's first field may be any size. The others have two digits, from 00 to 59, and only the last may have a fraction. A clock counts as giving each of its units, so `1:05:30 2s` repeats seconds.
+- A word for minutes that also begins the table's word for a month is refused if the text has years, weeks or days but no months, unless weeks, days or hours come before it. So `3d6m` is read, `6m3d` isn't, and a year and six minutes prints as `1y0d6m`.
+- ISO 8601 is read in either case, and any part may have a fraction. Its alternative form, `P0001-02-03`, isn't read.
+- Printing uses the longest units that the table has, so 30 days is `4w2d` in English. What's too small for them is a fraction of the smallest. ISO 8601 is printed without weeks.
+- The clock style leaves the clock out if there are months or days but no time.
+- The worded style has one singular, for exactly 1, and one plural. It puts the table's first joiner before the last part, and commas elsewhere.
