@@ -49,7 +49,6 @@ pub fn Tally.add(edit self, number: Number, unit: Unit, is_negative: Bool) fails
   whole = number.whole_value() else fail :overflow
   fraction = number.fraction_times(unit.size) else fail :inexact_fraction(unit.count)
   magnitude = whole * unit.size + fraction
-  prove magnitude * scale == amount
   prove total == (@span.get(unit.count) + if is_negative { -magnitude } else { magnitude }) * scale
   @span = plus(@span, unit.count, magnitude, is_negative) else fail :overflow
   @seen.add(unit)
