@@ -1,19 +1,31 @@
 // Compares the reader with a plain model, which works on the parts that a text was made from.
 
 import big { Integer, Nat }
-import timespan { Options, Style, english }
+import random { Rng }
+import timespan { ClockStart, Options, Style, english }
 
-table Word     | spelling: Str | count: Int | size: Int {
-  years        | "years"       | 0          | 12
-  months       | "mo"          | 0          | 1
-  weeks        | "w"           | 1          | 7
-  days         | "Days"        | 1          | 1
-  hours        | "h"           | 2          | 3_600_000_000_000
-  minutes      | "min"         | 2          | 60_000_000_000
-  seconds      | "s"           | 2          | 1_000_000_000
-  milliseconds | "ms"          | 2          | 1_000_000
-  microseconds | "µs"          | 2          | 1_000
-  nanoseconds  | "ns"          | 2          | 1
+table Word     | spelling: Str | unit: Str     | count: Int | size: u64 {
+  years        | "years"       | "year"        | 0          | 12
+  months       | "mo"          | "month"       | 0          | 1
+  weeks        | "w"           | "week"        | 1          | 7
+  days         | "Days"        | "day"         | 1          | 1
+  hours        | "h"           | "hour"        | 2          | 3_600_000_000_000
+  minutes      | "min"         | "minute"      | 2          | 60_000_000_000
+  seconds      | "s"           | "second"      | 2          | 1_000_000_000
+  milliseconds | "ms"          | "millisecond" | 2          | 1_000_000
+  microseconds | "µs"          | "microsecond" | 2          | 1_000
+  nanoseconds  | "ns"          | "nanosecond"  | 2          | 1
+  m            | "m"           | "minute"      | 2          | 60_000_000_000
+}
+
+table Letter | spelling: Str | word: Word {
+  years      | "Y"           | :years
+  months     | "M"           | :months
+  weeks      | "W"           | :weeks
+  days       | "D"           | :days
+  hours      | "H"           | :hours
+  minutes    | "M"           | :minutes
+  seconds    | "S"           | :seconds
 }
 
 table Gap | spelling: Str {
@@ -23,64 +35,194 @@ table Gap | spelling: Str {
   joiner  | " and "
 }
 
+table Sign   | spelling: Str | is_minus: Bool {
+  bare       | ""            | false
+  plus       | "+"           | false
+  minus      | "-"           | true
+  long_minus | "\u{2212}"    | true
+}
+
 type Places = Int where 0 <= it <= 12
+type UnderSixty = u64 where it < 60
 
-// Its number is digits / 10^places.
-data Part { gap: Gap, digits: u64, places: Places, word: Word }
+// Its value is digits / 10^places.
+data Number { digits: u64, places: Places = 0 }
 
-fn Part.written(self) -> Text {
-  padded = @digits.zero_pad(@places + 1)
-  point = padded.size - @places
-  number = if @places == 0 { padded } else { "{padded[..point]}.{padded[point..]}" }
-  number + @word.spelling
+fn Number.written(self, width: Int = 1, point: Str = ".") -> Text {
+  padded = @digits.zero_pad(@places + width)
+  at = padded.size - @places
+  if @places == 0 { padded } else { "{padded[..at]}{point}{padded[at..]}" }
 }
 
-// Returns the part's amount, or none if that isn't a whole number.
-fn Part.amount(self) -> Integer? {
-  scaled = Nat.from_u64(@digits).mul(Nat.from_u64(u64(@word.size)))
-  division = scaled.div_rem(Nat.from_u64(10).pow(@places)) else panic("a power of ten isn't 0")
-  if division.remainder.is_zero() { division.quotient.to_integer() } else { none }
+fn Number.scale(self) -> u64 { u64(Int(10).pow(@places)) }
+
+data Clock { first: u64, middle: UnderSixty?, last: Number }
+
+// Every field but the first is under 60.
+fn Clock.fields(self) -> List<Number> {
+  var fields: List<Number> = [Number { digits: @first }]
+  if @middle is some(digits) { fields.push(Number { digits }) }
+  fields + [Number { ..@last, digits: @last.digits % (60 * @last.scale()) }]
 }
 
-test "the reader agrees with the model" (first: Part, others: List<Part>, is_negative: Bool) {
-  var text = "", seen = Set<Word>(), totals = List.filled(3, Integer.from_int(0))
-  for at, part in [first] + others {
-    if at > 0 { text += part.gap.spelling }
-    start = text.size
-    if at == 0 and is_negative { text += "-" }
-    text += part.written()
+type Body = amount(Number, Word) | clock(Clock)
 
-    fault = match part.amount() {
-      _ if seen.has(part.word) => "repeated"
-      // A number can be both inexact and too large, and then its size is blamed.
-      none => if part.digits / u64(Int(10).pow(part.places)) > 1 << 63 {
-        "overflow"
-      } else {
-        "inexact"
-      }
-      some(amount) => {
-        edit total = totals[part.word.count]
-        total = if is_negative { total.sub(amount) } else { total.add(amount) }
-        if total.to_int() is none { "overflow" } else { "" }
-      }
-    }
+data Part { gap: Gap, sign: Sign, body: Body }
+data IsoPart { sign: Sign, number: Number, has_comma: Bool, letter: Letter }
 
-    if fault != "" {
-      expect outcome(text) == "{fault} at {start}..{text.size}"
-      return
-    }
+// ## The model
 
-    seen.add(part.word)
-    expect outcome(text) == "{totals[0]} {totals[1]} {totals[2]}"
+data Fault { name: Text }
+
+type Model {
+  options: Options,
+  signs: List<Sign> = [],
+  units: List<Text> = [],
+  totals: List<Integer> = List.filled(3, Integer.from_int(0)),
+}
+
+fn Model.is_negative(self) -> Bool { @signs.first()?.is_minus else false }
+
+fn Model.has_any(self, units: [Str]) -> Bool { units.any(unit => @units.has(unit)) }
+
+fn Model.counts(self) -> Text { "{@totals[0]} {@totals[1]} {@totals[2]}" }
+
+// A minus goes on no part, on every part, or where that's allowed, on the first alone.
+fn Model.sign(edit self, sign: Sign, first_covers_all: Bool) {
+  @signs.push(sign)
+  minuses = @signs.count(each => each.is_minus)
+  if minuses == 0 or minuses == @signs.size { return }
+  if first_covers_all and @signs[1..].all(each => each == :bare) { return }
+  fail Fault { name: "mixed_signs" }
+}
+
+fn Model.add(edit self, number: Number, word: Word) {
+  if @units.has(word.unit) { fail Fault { name: "repeated {word.unit}" } }
+  @units.push(word.unit)
+
+  // A number can be both inexact and too large, and then its size is blamed.
+  if number.digits / number.scale() > 1 << 63 { fail Fault { name: "overflow" } }
+  scaled = Nat.from_u64(number.digits).mul(Nat.from_u64(word.size))
+  scale = Nat.from_u64(number.scale())
+  whole = scaled.div_rem(scale) else panic("a power of ten isn't 0")
+  if word.count == 1 and @options.splits_days {
+    time = whole.remainder.mul(Nat.from_u64(86_400_000_000_000)).div_rem(scale)
+      else panic("a power of ten isn't 0")
+    if not time.remainder.is_zero() { fail Fault { name: "inexact nanoseconds" } }
+    @add_to(2, time.quotient)
+  } else if not whole.remainder.is_zero() {
+    fail Fault { name: "inexact {["months", "days", "nanoseconds"][word.count]}" }
   }
+
+  @add_to(word.count, whole.quotient)
 }
 
-fn outcome(text: Str) -> Text {
-  span = timespan.parse(text, english) catch e {
+fn Model.add_to(edit self, count: Int, amount: Nat) {
+  @totals[count] = @totals[count].add(Integer.from_sign_and_magnitude(@is_negative(), amount))
+  if @totals[count].to_int() is none { fail Fault { name: "overflow" } }
+}
+
+fn Model.add_clock(edit self, sign: Sign, fields: [Number]) {
+  words: List<Word> = match @options.clock_start {
+    _ if fields.size == 3 => [:hours, :minutes, :seconds]
+    some(:hours) => [:hours, :minutes]
+    some(:minutes) => [:minutes, :seconds]
+    none => fail Fault { name: "ambiguous_clock" }
+  }
+
+  if sign == :bare and @is_negative() { fail Fault { name: "ambiguous_sign" } }
+  @sign(sign, first_covers_all: true)
+  for at, field in fields { @add(field, words[at]) }
+}
+
+// ## Comparing
+// These two compare the text after each of its parts, and return the last outcome.
+
+fn compare_worded(parts: [Part], options: Options) -> Text {
+  var model = Model { options }, text = "", expected = "", doubtful_m: Text? = none
+  for at, part in parts {
+    if at > 0 { text += part.gap.spelling }
+
+    // Without a gap, the next number would run into a clock's last field.
+    if text.bytes.last()?.is_digit() == true and part.sign == :bare { text += " " }
+    start = text.size
+    text += part.sign.spelling
+    match part.body {
+      :amount(number, word) => {
+        text += number.written() + word.spelling
+        if word == :m and not model.has_any(["week", "day", "hour"]) {
+          doubtful_m = "ambiguous_unit at {text.size - 1}..{text.size}"
+        }
+
+        model.sign(part.sign, first_covers_all: true)
+        model.add(number, word)
+      }
+      :clock(clock) => {
+        fields = clock.fields()
+        text += fields[0].written()
+        for field in fields[1..] { text += ":" + field.written(width: 2) }
+        model.add_clock(part.sign, fields)
+      }
+    } catch fault {
+      return expect_outcome(text, options, "{fault.name} at {start}..{text.size}")
+    }
+
+    could_be_months = model.has_any(["year", "week", "day"]) and not model.has_any(["month"])
+    expected = if could_be_months and doubtful_m is some(fault) { fault } else { model.counts() }
+    _ = expect_outcome(text, options, expected)
+  }
+
+  expected
+}
+
+fn compare_iso(sign: Sign, parts: [IsoPart], is_lower_case: Bool, options: Options) -> Text {
+  var model = Model { options }, text = "{sign.spelling}P"
+  if sign != :bare { model.signs.push(sign) }
+
+  // A date's letter means something else after the T, so the time goes last.
+  ordered = parts.sorted_by(part => part.letter.word.count == 2)
+  for at, part in ordered {
+    if part.letter.word.count == 2 and not text.lower_ascii().contains("t") { text += "T" }
+    start = text.size
+    number = part.number.written(point: if part.has_comma { "," } else { "." })
+    text += part.sign.spelling + number + part.letter.spelling
+    if is_lower_case { text = text.lower_ascii() }
+    {
+      if at > 0 and Int(part.letter) < Int(ordered[at - 1].letter) {
+        fail Fault { name: "out_of_order" }
+      }
+
+      // In -P-1D the second minus might undo the first.
+      if sign.is_minus and part.sign != :bare { fail Fault { name: "mixed_signs" } }
+      model.sign(part.sign, first_covers_all: sign.is_minus)
+      model.add(part.number, part.letter.word)
+    } catch fault {
+      return expect_outcome(text, options, "{fault.name} at {start}..{text.size}")
+    }
+
+    _ = expect_outcome(text, options, model.counts())
+  }
+
+  model.counts()
+}
+
+fn expect_outcome(text: Str, options: Options, expected: Str) -> Text {
+  expect (text, outcome(text, options)) == (text, expected)
+  expected
+}
+
+fn outcome(text: Str, options: Options = Options {}) -> Text {
+  span = timespan.parse(text, english, options) catch e {
     fault = match e.problem {
-      :repeated_unit(_) => "repeated"
-      :inexact_fraction(_) => "inexact"
+      :repeated_unit(unit) => "repeated {unit.name}"
+      :inexact_fraction(count) => "inexact {count.name}"
       :overflow => "overflow"
+      :unknown_unit => "unknown_unit"
+      :mixed_signs => "mixed_signs"
+      :out_of_order => "out_of_order"
+      :ambiguous_clock => "ambiguous_clock"
+      :ambiguous_sign => "ambiguous_sign"
+      :ambiguous_unit => "ambiguous_unit"
       else => "{e.problem}"
     }
 
@@ -89,6 +231,118 @@ fn outcome(text: Str) -> Text {
 
   "{span.months} {span.days} {span.nanoseconds}"
 }
+
+test "words with one leading minus agree with the model" (
+  first: (Number, Word),
+  others: List<(Gap, Number, Word)>,
+  is_negative: Bool,
+) {
+  sign: Sign = if is_negative { :minus } else { :bare }
+  var parts: List<Part> = [Part { gap: :nothing, sign, body: :amount(first.0, first.1) }]
+  for (gap, number, word) in others {
+    parts.push(Part { gap, sign: :bare, body: :amount(number, word) })
+  }
+
+  _ = compare_worded(parts, Options {})
+}
+
+test "words and clocks agree with the model" (first: Part, others: List<Part>, options: Options) {
+  _ = compare_worded([first] + others, options)
+}
+
+test "ISO 8601 agrees with the model" (
+  sign: Sign,
+  first: IsoPart,
+  others: List<IsoPart>,
+  options: Options,
+) {
+  _ = compare_iso(sign, [first] + others, each(false, true), options)
+}
+
+// ## Likely durations
+// Generated parts mostly have a fault by the second one. These are drawn to get further.
+
+fn pick<T: Copy>(edit rng: Rng, items: [T]) -> T { items[rng.below(items.size)] }
+
+// Most fractions are quarters, and a few numbers nearly fill their count.
+fn likely_number(edit rng: Rng, word: Word) -> Number {
+  match rng.below(12) {
+    0 | 1 => Number { digits: u64(rng.below(40) * 25), places: 2 }
+    2 => Number { digits: u64(rng.below(1000)), places: rng.below(13) }
+    3 => Number { digits: (1 << 63) / word.size + 1 - u64(rng.below(3)) }
+    else => Number { digits: u64(rng.below(100)) }
+  }
+}
+
+fn likely_signs(edit rng: Rng, size: Int) -> List<Sign> {
+  first = pick(edit rng, Sign.all)
+  later = if rng.chance(0.5) { first } else { :bare }
+  List.filled_by(size, at => {
+    if at == 0 { first } else if rng.chance(0.1) { pick(edit rng, Sign.all) } else { later }
+  })
+}
+
+fn likely_options(edit rng: Rng) -> Options {
+  clock_start: ClockStart? = if rng.chance(0.7) { pick(edit rng, ClockStart.all) } else { none }
+  Options { clock_start, splits_days: rng.chance(0.5) }
+}
+
+fn likely_body(edit rng: Rng) -> Body {
+  word = pick(edit rng, Word.all)
+  if rng.chance(0.8) { return :amount(likely_number(edit rng, word), word) }
+  first = if rng.chance(0.1) { 2_562_047 } else { u64(rng.below(100)) }
+  middle: UnderSixty? = if rng.chance(0.5) { u64(rng.below(60)) } else { none }
+  :clock(Clock { first, middle, last: likely_number(edit rng, :seconds) })
+}
+
+// Compares a worded text and one in ISO 8601, and returns their outcomes.
+fn compare_likely(edit rng: Rng) -> List<Text> {
+  options = likely_options(edit rng)
+  signs = likely_signs(edit rng, 2 + rng.below(4))
+  parts =
+    signs.map(sign => Part { gap: pick(edit rng, Gap.all), sign, body: likely_body(edit rng) })
+
+  var iso_parts = signs[1..].map(sign => {
+    letter = pick(edit rng, Letter.all)
+    IsoPart {
+      sign,
+      number: likely_number(edit rng, letter.word),
+      has_comma: rng.chance(0.5),
+      letter,
+    }
+  })
+
+  if rng.chance(0.8) { iso_parts.sort_by(part => Int(part.letter)) }
+  iso_sign = if rng.chance(0.5) { signs[0] } else { :bare }
+  [compare_worded(parts, options), compare_iso(iso_sign, iso_parts, rng.chance(0.5), options)]
+}
+
+test "likely durations agree with the model" (seed: u64) {
+  var rng = random.new(seed)
+  for _ in 0..20 { _ = compare_likely(edit rng) }
+}
+
+test "likely durations are often read, and have every fault that the model knows" {
+  var rng = random.new(1), outcomes = List<Text>()
+  for _ in 0..2000 { outcomes.append(compare_likely(edit rng)) }
+  expect outcomes.count(each => not each.contains(" at ")) > outcomes.size / 4
+  for fault in [
+    "repeated",
+    "inexact months",
+    "inexact days",
+    "inexact nanoseconds",
+    "overflow",
+    "mixed_signs",
+    "out_of_order",
+    "ambiguous_clock",
+    "ambiguous_sign",
+    "ambiguous_unit",
+  ] {
+    expect outcomes.count(each => each.starts_with(fault)) >= 10
+  }
+}
+
+// ## Odd text
 
 // Random text seldom gets past its first character, so this is made from pieces of real durations.
 const pieces: List<Text> = "0|1|05|30|9223372036854775808|.|.5|,|:|-|−|+| |\u{a0}|P|T|Y|M|D|H|S|y|mo|w|d|h|m|s|µs|and|日".split(
@@ -129,7 +383,7 @@ test "every text of up to three pieces keeps its counts apart" {
 test "a number, a word or a gap may be of any length" {
   zeros = "0".repeat(1_000_000)
   expect outcome("{zeros}1.5{zeros}{" ".repeat(1_000_000)}years") == "18 0 0"
-  expect outcome("1.5{zeros}1h") == "inexact at 0..1000005"
+  expect outcome("1.5{zeros}1h") == "inexact nanoseconds at 0..1000005"
   expect outcome("1{zeros}h") == "overflow at 0..1000002"
-  expect outcome("1{"é".repeat(100_000)}") == "this isn't a known unit at 1..200001"
+  expect outcome("1{"é".repeat(100_000)}") == "unknown_unit at 1..200001"
 }
