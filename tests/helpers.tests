@@ -1,3 +1,4 @@
+import random { Rng }
 import timespan { Options, Problem, Span, UnitWords, Vocabulary, english }
 
 pub const second = 1_000_000_000
@@ -18,6 +19,8 @@ pub fn refusal(text: Str, options: Options = Options {}) -> (Problem, Text)? {
 
   none
 }
+
+pub fn pick<T: Copy>(edit rng: Rng, items: [T]) -> T { items[rng.below(items.size)] }
 
 // This table has only some of the units.
 pub fn german() -> Vocabulary {

@@ -3,6 +3,7 @@
 import big { Integer, Nat }
 import random { Rng }
 import timespan { ClockStart, Options, Style, english }
+import ./helpers { pick }
 
 table Word     | spelling: Str | unit: Str     | count: Int | size: u64 {
   years        | "years"       | "year"        | 0          | 12
@@ -261,8 +262,6 @@ test "ISO 8601 agrees with the model" (
 
 // ## Likely durations
 // Generated parts mostly have a fault by the second one. These are drawn to get further.
-
-fn pick<T: Copy>(edit rng: Rng, items: [T]) -> T { items[rng.below(items.size)] }
 
 // Most fractions are quarters, and a few numbers nearly fill their count.
 fn likely_number(edit rng: Rng, word: Word) -> Number {

@@ -1,5 +1,7 @@
-import timespan { ClockStart, Options, Span, Style, Unit, UnitWords, Vocabulary, english }
-import ./helpers { german, hour, japanese, minute, second }
+import random { Rng }
+import timespan { Options, Span, Style, Unit, UnitWords, Vocabulary, english }
+import unicode
+import ./helpers { german, japanese, pick }
 
 fn expect_reads_back(span: Span, words: Vocabulary, options: Options = Options {}) {
   for style in Style.all {
@@ -48,4 +50,118 @@ test "a span reads back with any word that a table accepts" (span: Span, unit: U
 
   words = Vocabulary(rows, joiners) catch _ { return }
   expect_reads_back(span, words)
+}
+
+// ## Tables of words that are close to one another
+
+// These include ISO 8601's letters, and ones that change their length with their case or their
+// form. The last four are the Kelvin sign, a lone accent, a zero-width space and a Hangul vowel.
+const letters = "mModsPTéÉßİıσς日😀k\u{1100}\u{212a}\u{301}\u{200b}\u{1161}"
+
+fn letter(edit rng: Rng) -> Text { "{pick(edit rng, letters.char_list())}" }
+
+fn word_near(edit rng: Rng, word: Str) -> Text {
+  match rng.below(8) {
+    0 | 1 => word.first_chars(1 + rng.below(3))
+    2 => word + letter(edit rng)
+    3 => letter(edit rng) + word
+    4 => unicode.upper(word)
+    5 => unicode.lower(word)
+    6 => unicode.nfd(word)
+    else => letter(edit rng)
+  }
+}
+
+// Starts from English with some units left out, and then changes every word that's printed, a few
+// times over. A change that the table refuses is undone.
+fn close_table(edit rng: Rng) -> (List<UnitWords>, List<Text>) {
+  var rows = timespan.english_rows()
+    .filter(row => { row.unit is :month | :day | :second or rng.chance(0.7) })
+
+  var joiners: List<Text> = if rng.chance(0.8) { ["and"] } else { [] }
+  for edit row in rows { row.others.clear() }
+  for _ in 0..60 {
+    var new_rows = copy rows, new_joiners = copy joiners
+    source = pick(edit rng, rows)
+    word = word_near(edit rng, pick(edit rng, [source.short, source.singular, source.plural]))
+    edit row = new_rows[rng.below(rows.size)]
+    match rng.below(7) {
+      0 | 1 => row.short = word
+      2 | 3 => row.singular = word
+      4 | 5 => row.plural = word
+      else => new_joiners.insert(0, word)
+    }
+
+    if accepts(new_rows, new_joiners) {
+      rows = new_rows
+      joiners = new_joiners
+    }
+  }
+
+  // This makes a word for minutes begin the word for a month, as m does in English.
+  if rng.chance(0.5) and rows.first_where(row => row.unit == :minute) is some(minutes) {
+    var new_rows = copy rows
+    start = pick(edit rng, [minutes.short, minutes.singular, minutes.plural])
+    for edit row in new_rows {
+      if row.unit == :month { row.singular = start + letter(edit rng) }
+    }
+
+    if accepts(new_rows, joiners) { rows = new_rows }
+  }
+
+  (rows, joiners)
+}
+
+fn accepts(rows: [UnitWords], joiners: [Text]) -> Bool {
+  _ = Vocabulary(rows, joiners) catch _ { return false }
+  true
+}
+
+// A 1 takes the singular, and a 2 the plural.
+fn span_of_few_units(edit rng: Rng) -> Span {
+  var totals = [0; 3]
+  sign = pick(edit rng, [1, -1])
+  for unit in Unit.all {
+    if rng.chance(0.3) {
+      totals[Int(unit.count)] += sign * unit.size * rng.between(1, 2)
+    }
+  }
+
+  Span(totals[0], totals[1], totals[2])
+}
+
+test "a span reads back when words are close and units are left out" (
+  seed: u64,
+  span: Span,
+  options: Options,
+) {
+  var rng = random.new(seed)
+  (rows, joiners) = close_table(edit rng)
+  words = Vocabulary(rows, joiners)
+  expect_reads_back(span, words, options)
+  for _ in 0..20 {
+    expect_reads_back(span_of_few_units(edit rng), words, options)
+  }
+
+  for count in [1, 2] {
+    expect_reads_back(Span(months: 12, nanoseconds: count * Unit.minute.size), words, options)
+  }
+}
+
+test "the close tables are as awkward as they're meant to be" {
+  var rng = random.new(1), with_both = 0, with_doubt = [0; 2]
+  for _ in 0..60 {
+    (rows, joiners) = close_table(edit rng)
+    has_prefix = rows.any(a => rows.any(b => a.unit != b.unit and a.short.starts_with(b.short)))
+    if has_prefix and rows.size < Unit.all.size { with_both += 1 }
+
+    // Where minutes could be taken for months, a zero is printed for the days.
+    for at, style in [Style.compact, :worded] {
+      span = Span(months: 12, nanoseconds: Unit.minute.size)
+      text = timespan.print(span, style, Vocabulary(rows, joiners))
+      if text.bytes.filter(byte => byte.is_digit()) == "101".bytes { with_doubt[at] += 1 }
+    }
+  }
+
+  expect with_both >= 10 and with_doubt[0] >= 3 and with_doubt[1] >= 3
 }
