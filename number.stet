@@ -68,3 +68,13 @@ pub spec fn Number.without_point(self) -> Int {
 }
 
 pub spec fn ten_to(exponent: Int) -> Int { Int(10).power(exponent) }
+
+// The digits before the point and those after it can be multiplied separately.
+pub proof fn multiplies_by_halves(number: Number, factor: Factor) {
+  spec scale = ten_to(number.fraction.size)
+  spec product = number.without_point() * factor
+  spec fraction = value_of_digits(number.fraction, 10) * factor
+
+  claim product / scale == value_of_digits(number.whole, 10) * factor + fraction / scale
+  claim product % scale == fraction % scale
+}

@@ -1,7 +1,7 @@
 // Adds up the parts of a duration. Every style is read into a Tally, so the rules about amounts are
 // all here.
 
-import ./number { Number, ten_to }
+import ./number { Number, multiplies_by_halves, ten_to }
 import ./problem { Problem }
 import ./span { Count, Span, Unit }
 
@@ -34,16 +34,18 @@ pub fn Tally.add(edit self, number: Number, unit: Unit, is_negative: Bool) fails
     every other: Unit { @has(other) == (other == unit or (old self).has(other)) }
   }
 
-  // A part is refused only for a reason that's true.
-  claim if fails :repeated_unit(_) { (old self).has(unit) }
-  claim if fails :inexact_fraction(_) { amount % scale != 0 }
-  claim if fails :overflow {
-    not Int.min_value() * scale <= total <= Int.max_value() * scale
+  // A part is refused only for a reason that's true, and then nothing changes.
+  claim if fails problem {
+    match problem {
+      :repeated_unit(repeated) => repeated == unit and (old self).has(unit)
+      :inexact_fraction(count) => count == unit.count and amount % scale != 0
+      :overflow => not Int.min_value() * scale <= total <= Int.max_value() * scale
+      :mixed_signs => opposes((old self).span, is_negative)
+      else => false
+    }
   }
 
-  claim if fails :mixed_signs {
-    Count.all.any(count => (old self).span.get(count).sign() == if is_negative { 1 } else { -1 })
-  }
+  claim if fails { identical(self, old self) }
 
   @admit(unit, is_negative)
   whole = number.whole_value() else fail :overflow
@@ -63,9 +65,10 @@ pub fn Tally.add_days_and_time(edit self, number: Number, unit: Unit, is_negativ
   // The part is exactly amount / scale nanoseconds.
   spec scale = ten_to(number.fraction.size)
   spec amount = number.without_point() * unit.size * day_of_24_hours
+  spec direction = if is_negative { -1 } else { 1 }
+  spec nanoseconds = amount / scale
 
   claim if succeeds {
-    direction = if is_negative { -1 } else { 1 }
     more_days = direction * (@span.days - (old self).span.days)
     more_time = direction * (@span.nanoseconds - (old self).span.nanoseconds)
     (more_days * day_of_24_hours + more_time) * scale == amount and 0 <= more_time < day_of_24_hours
@@ -77,14 +80,40 @@ pub fn Tally.add_days_and_time(edit self, number: Number, unit: Unit, is_negativ
     every other: Unit { @has(other) == (other == unit or (old self).has(other)) }
   }
 
+  // A part is refused only for a reason that's true, and then nothing changes.
+  claim if fails problem {
+    before = (old self).span
+    match problem {
+      :repeated_unit(repeated) => repeated == unit and (old self).has(unit)
+      :inexact_fraction(count) => count == :nanoseconds and amount % scale != 0
+      :overflow => not fits(before.days + direction * (nanoseconds / day_of_24_hours))
+        or not fits(before.nanoseconds + direction * (nanoseconds % day_of_24_hours))
+      :mixed_signs => opposes(before, is_negative)
+      else => false
+    }
+  }
+
+  claim if fails { identical(self, old self) }
+
+  proof multiplies_by_halves(number, unit.size * day_of_24_hours)
   @admit(unit, is_negative)
   whole = number.whole_value() else fail :overflow
   fraction =
     number.fraction_times(unit.size * day_of_24_hours) else fail :inexact_fraction(:nanoseconds)
   days = whole * unit.size + fraction / day_of_24_hours
+  prove nanoseconds == whole * unit.size * day_of_24_hours + fraction
+  prove days == nanoseconds / day_of_24_hours
+  prove fraction % day_of_24_hours == nanoseconds % day_of_24_hours
   with_days = plus(@span, :days, days, is_negative) else fail :overflow
   @span = plus(with_days, :nanoseconds, fraction % day_of_24_hours, is_negative) else fail :overflow
   @seen.add(unit)
+}
+
+spec fn fits(count: Int) -> Bool { Int.min_value() <= count <= Int.max_value() }
+
+// Whether a part with this sign would take away from one of the counts.
+spec fn opposes(span: Span, is_negative: Bool) -> Bool {
+  Count.all.any(count => span.get(count).sign() == if is_negative { 1 } else { -1 })
 }
 
 // Checks that a part may join the others.
