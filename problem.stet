@@ -41,6 +41,13 @@ Problem is Shown {
 // the text stops too soon.
 pub data ParseError { problem: Problem, start: Size, end: Size }
 
+// Whether the text can be sliced by the offsets, and they mark something unless the text has ended.
+pub spec fn ParseError.points_into(self, text: Str) -> Bool {
+  text.is_boundary(@start)
+    and text.is_boundary(@end)
+    and (@start < @end or @start == @end == text.size)
+}
+
 ParseError is Shown {
   fn text(self) -> Text { "at byte {@start}: {@problem}" }
 }

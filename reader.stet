@@ -30,8 +30,21 @@ type Reader {
   // The error to give if a word that was read as minutes turns out to stand where months would.
   doubtful_minutes: ParseError? = none,
 }
+  claim @scanner.rest == @scanner.text.bytes[@scanner.offset()..]
+  claim @scanner.text.is_boundary(@scanner.offset())
+  claim if @doubtful_minutes is some(error) { error.points_into(@scanner.text) }
+  claim every method {
+    @scanner.text == old @scanner.text and @scanner.remaining() <= old @scanner.remaining()
+  }
+
+// Whether some characters have been read since `start`.
+spec fn Reader.is_past(self, start: Size) -> Bool {
+  @scanner.text.is_boundary(start) and start < @scanner.offset()
+}
 
 pub fn read(text: Str, words: Vocabulary, options: Options) -> Span fails ParseError {
+  claim if fails error { error.points_into(text) }
+
   var reader = Reader { scanner: scan.new(text), options }
   reader.skip_spaces()
   if reader.is_before_iso() { reader.read_iso() } else { reader.read_worded(words) }
@@ -40,11 +53,19 @@ pub fn read(text: Str, words: Vocabulary, options: Options) -> Span fails ParseE
 
 // Takes account of the sign of the part that was just read, which began at `start`.
 fn Reader.apply_sign(edit self, sign: Sign, start: Size) fails ParseError {
+  proved require @is_past(start)
+
+  claim if fails error { error.points_into(@scanner.text) }
+
   @signs = after_part(@signs, sign) else fail @error(:mixed_signs, start)
 }
 
 // Adds the part that was just read, which began at `start`.
 fn Reader.add(edit self, number: Number, unit: Unit, start: Size) fails ParseError {
+  proved require @is_past(start)
+
+  claim if fails error { error.points_into(@scanner.text) }
+
   {
     if @options.splits_days and unit.count == :days {
       @tally.add_days_and_time(number, unit, @signs.is_negative)
@@ -90,11 +111,17 @@ fn Reader.is_at_end(self) -> Bool {
 
 // Blames all that has been read since `start`.
 fn Reader.error(self, problem: Problem, start: Size) -> ParseError {
+  proved require @is_past(start)
+
+  claim result.points_into(@scanner.text)
+
   ParseError { problem, start, end: @scanner.offset() }
 }
 
 // Blames the word or the character that comes next.
 fn Reader.error_ahead(self, problem: Problem) -> ParseError {
+  claim result.points_into(@scanner.text)
+
   var ahead = copy @scanner
   if ahead.eat_chars_while(is_word_char).is_empty() { _ = ahead.next() }
   ParseError { problem, start: @scanner.offset(), end: ahead.offset() }

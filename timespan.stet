@@ -30,6 +30,12 @@ pub type Problem = problem.Problem
 pub fn parse(text: Str, words: Vocabulary, options: Options = Options {}) -> Span fails ParseError {
   claim terminates
 
+  // A caller can slice the text by an error's offsets.
+  claim if fails error {
+    text.slice(error.start, error.end) is some(place)
+      and (not place.is_empty() or error.start == text.size)
+  }
+
   reader.read(text, words, options)
 }
 

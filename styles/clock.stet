@@ -19,7 +19,9 @@ fn clock_units(has_three_fields: Bool, start: ClockStart?) -> List<Unit>? {
 
 // Reads the rest of a clock, whose sign and first field began at `start`.
 fn Reader.read_clock(edit self, sign: Sign, first: Number, start: Size) fails ParseError {
-  claim @scanner.remaining() <= old @scanner.remaining()
+  proved require @is_past(start)
+
+  claim if fails error { error.points_into(@scanner.text) }
 
   var fields: List<Number> = [first]
   while @scanner.rest.starts_with(":") {
@@ -43,6 +45,8 @@ fn Reader.read_clock(edit self, sign: Sign, first: Number, start: Size) fails Pa
 
 // A field after a colon has two digits, since 1:5 could be 1:05 or a mistyped 1:50.
 fn Reader.read_clock_field(edit self) -> Number fails ParseError {
+  claim if fails error { error.points_into(@scanner.text) }
+
   start = @scanner.offset()
   field = read_number(edit @scanner, ".") else fail @error_ahead(:expected_number)
   if field.whole is not ['0'..='5', _] { fail @error(:bad_clock, start) }

@@ -22,6 +22,8 @@ fn Reader.is_before_iso(self) -> Bool {
 }
 
 fn Reader.read_iso(edit self) fails ParseError {
+  claim if fails error { error.points_into(@scanner.text) }
+
   match read_sign(edit @scanner) {
     :bare => {}
     :plus => @signs = :positive
@@ -41,6 +43,8 @@ fn Reader.read_iso(edit self) fails ParseError {
 
 // Reads a number and its letter, and returns its unit.
 fn Reader.read_iso_part(edit self, is_after_t: Bool, previous: Unit?) -> Unit fails ParseError {
+  claim if fails error { error.points_into(@scanner.text) }
+
   start = @scanner.offset()
   sign = read_sign(edit @scanner)
 

@@ -4,6 +4,8 @@
 part of reader
 
 fn Reader.read_worded(edit self, words: Vocabulary) fails ParseError {
+  claim if fails error { error.points_into(@scanner.text) }
+
   loop {
     decreases @scanner.remaining()
 
@@ -21,6 +23,9 @@ fn Reader.read_worded(edit self, words: Vocabulary) fails ParseError {
 }
 
 fn Reader.read_part(edit self, words: Vocabulary) fails ParseError {
+  claim if succeeds { @scanner.remaining() < old @scanner.remaining() }
+  claim if fails error { error.points_into(@scanner.text) }
+
   is_first = @signs == :no_parts
   start = @scanner.offset()
   sign = read_sign(edit @scanner)
@@ -44,11 +49,17 @@ fn Reader.read_part(edit self, words: Vocabulary) fails ParseError {
 
 // Some people write 1,500 for 1500, and others for 1.5.
 fn Reader.refuse_comma(self) fails ParseError {
+  claim if fails error { error.points_into(@scanner.text) }
+
   if is_before_digit(@scanner, ",") { fail @error_ahead(:ambiguous_comma) }
 }
 
 // Reads the unit of the number that began at `start`.
 fn Reader.read_unit(edit self, words: Vocabulary, start: Size) -> Unit fails ParseError {
+  proved require @is_past(start)
+
+  claim if fails error { error.points_into(@scanner.text) }
+
   missing = @error(:missing_unit, start)
   @skip_spaces()
   word_start = @scanner.offset()
