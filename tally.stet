@@ -2,15 +2,24 @@
 // all here.
 
 import ./number { Number, multiplies_by_halves, ten_to }
+import ./parts { Numeral, Part, fits, has_unit, have_sign, is_duration, is_total_of }
 import ./problem { Problem }
 import ./span { Count, Span, Unit }
 
 const day_of_24_hours = 24 * Unit.hour.size
 
-pub type Tally { pub readonly span: Span = Span.zero(), seen: Set<Unit> = Set() }
+pub type Tally {
+  pub readonly span: Span = Span.zero(),
+  seen: Set<Unit> = Set(),
+  // All that has been added.
+  pub readonly parts: ProofOnly<List<Part>> = proof_only([]),
+}
+  claim is_total_of(@span, @parts)
+  claim every unit: Unit { @seen.has(unit) == has_unit(@parts, unit) }
 
 pub fn Tally.new() -> Tally {
   claim result.span == Span.zero() and every unit: Unit { not result.has(unit) }
+  claim result.parts.size == 0
 
   Tally {}
 }
@@ -47,6 +56,14 @@ pub fn Tally.add(edit self, number: Number, unit: Unit, is_negative: Bool) fails
 
   claim if fails { identical(self, old self) }
 
+  spec part = Part { numeral: numeral_of(number), unit, is_negative, is_split: false }
+
+  claim @follows(old self, part, succeeds)
+
+  proof next_part(self, part)
+  prove part.is_exact() == (amount % scale == 0)
+  prove part.magnitude() == amount / scale
+  proof multiplies_by_halves(number, unit.size)
   @admit(unit, is_negative)
   whole = number.whole_value() else fail :overflow
   fraction = number.fraction_times(unit.size) else fail :inexact_fraction(unit.count)
@@ -54,6 +71,7 @@ pub fn Tally.add(edit self, number: Number, unit: Unit, is_negative: Bool) fails
   prove total == (@span.get(unit.count) + if is_negative { -magnitude } else { magnitude }) * scale
   @span = plus(@span, unit.count, magnitude, is_negative) else fail :overflow
   @seen.add(unit)
+  @parts = proof_only(@parts + [part])
 }
 
 // Adds days or weeks as `add` does, but takes what's left after the whole days as a fraction of 24
@@ -95,6 +113,13 @@ pub fn Tally.add_days_and_time(edit self, number: Number, unit: Unit, is_negativ
 
   claim if fails { identical(self, old self) }
 
+  spec part = Part { numeral: numeral_of(number), unit, is_negative, is_split: true }
+
+  claim @follows(old self, part, succeeds)
+
+  proof next_part(self, part)
+  prove part.is_exact() == (amount % scale == 0)
+  prove part.magnitude() == nanoseconds
   proof multiplies_by_halves(number, unit.size * day_of_24_hours)
   @admit(unit, is_negative)
   whole = number.whole_value() else fail :overflow
@@ -107,9 +132,35 @@ pub fn Tally.add_days_and_time(edit self, number: Number, unit: Unit, is_negativ
   with_days = plus(@span, :days, days, is_negative) else fail :overflow
   @span = plus(with_days, :nanoseconds, fraction % day_of_24_hours, is_negative) else fail :overflow
   @seen.add(unit)
+  @parts = proof_only(@parts + [part])
 }
 
-spec fn fits(count: Int) -> Bool { Int.min_value() <= count <= Int.max_value() }
+pub spec fn numeral_of(number: Number) -> Numeral {
+  Numeral { whole: number.whole, fraction: number.fraction }
+}
+
+// A part with the sign of the earlier ones is added exactly if they all still make a duration.
+pub spec fn Tally.follows(self, before: Tally, part: Part, was_added: Bool) -> Bool {
+  @parts == (if was_added { before.parts + [part] } else { before.parts })
+    and if is_duration(before.parts) and have_sign(before.parts, part.is_negative) {
+      was_added == is_duration(before.parts + [part])
+    }
+}
+
+proof fn next_part(tally: Tally, part: Part) {
+  claim if is_duration(tally.parts) and have_sign(tally.parts, part.is_negative) {
+    not opposes(tally.span, part.is_negative)
+      and is_duration(tally.parts + [part])
+        == (part.is_exact()
+          and not tally.has(part.unit)
+          and fits(tally.span.months + part.amount(:months))
+          and fits(tally.span.days + part.amount(:days))
+          and fits(tally.span.nanoseconds + part.amount(:nanoseconds)))
+  } by {
+    parts.one_more_part(tally.parts, part)
+    parts.totals_have_the_sign(tally.parts, part.is_negative)
+  }
+}
 
 // Whether a part with this sign would take away from one of the counts.
 spec fn opposes(span: Span, is_negative: Bool) -> Bool {
