@@ -1,7 +1,7 @@
 // What the parts of a duration add up to, for claims to use. None of this is compiled, and its
 // numbers have no limit.
 
-import ./number { ten_to }
+import ./number { Number, ten_to }
 import ./span { Count, Span, Unit }
 
 const nanoseconds_per_24_hours = 86_400_000_000_000
@@ -12,6 +12,10 @@ pub spec data Numeral { whole: List<u8>, fraction: List<u8> }
 // A number of some unit, such as 1.5 hours. If it's split, its unit is days or weeks, and what's
 // left after the whole days is a fraction of 24 hours.
 pub spec data Part { numeral: Numeral, unit: Unit, is_negative: Bool, is_split: Bool }
+
+pub spec fn numeral_of(number: Number) -> Numeral {
+  Numeral { whole: number.whole, fraction: number.fraction }
+}
 
 // The number is exactly without_point / scale.
 pub spec fn Numeral.without_point(self) -> Int {

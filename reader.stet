@@ -5,10 +5,12 @@ part styles/clock, styles/iso, styles/worded
 
 import scan
 import ./number { Number }
+import ./parts { numeral_of }
 import ./problem { ParseError, Problem }
 import ./signs { Sign, Signs, after_part }
 import ./span { Span, Unit }
 import ./tally { Tally }
+import ./tokens
 import ./vocabulary { Vocabulary, is_word_char }
 
 const digits = ascii_set("0123456789")
@@ -78,6 +80,9 @@ fn Reader.add(edit self, number: Number, unit: Unit, start: Size) fails ParseErr
 }
 
 fn read_sign(edit scanner: scan.Scanner) -> Sign {
+  claim result == tokens.first_sign(old scanner.rest)
+  claim scanner.rest == tokens.after_sign(old scanner.rest) and has_advanced(scanner, old scanner)
+
   if scanner.eat("+") { return :plus }
   if scanner.eat("-") or scanner.eat("\u{2212}") { :minus } else { :bare }
 }
@@ -85,6 +90,15 @@ fn read_sign(edit scanner: scan.Scanner) -> Sign {
 // Reads digits, and then a fraction if there's one of `points` with a digit after it.
 fn read_number(edit scanner: scan.Scanner, points: AsciiSet) -> Number? {
   from scanner
+
+  spec found = tokens.first_numeral(old scanner.rest, points)
+
+  claim (result is none) == (found is none)
+  claim if result is some(number) and found is some((numeral, rest)) {
+    numeral_of(number) == numeral and scanner.rest == rest
+  }
+
+  claim has_advanced(scanner, old scanner)
 
   whole = scanner.eat_while(digits)
   if not is_before_digit(scanner, points) {
@@ -97,15 +111,41 @@ fn read_number(edit scanner: scan.Scanner, points: AsciiSet) -> Number? {
 
 // Whether one of `marks` comes next, and then a digit.
 fn is_before_digit(scanner: scan.Scanner, marks: AsciiSet) -> Bool {
+  claim result == tokens.starts_with_mark(scanner.rest, marks)
+
   scanner.rest.bytes is [mark, digit, ..] and marks.has(mark) and digit.is_digit()
 }
 
-fn Reader.skip_spaces(edit self) { _ = @scanner.eat_chars_while(char => char.is_space()) }
+fn read_word(edit scanner: scan.Scanner) -> Str {
+  from scanner
+
+  claim result == tokens.first_word(old scanner.rest)
+  claim scanner.rest == tokens.after_word(old scanner.rest) and has_advanced(scanner, old scanner)
+
+  scanner.eat_chars_while(is_word_char)
+}
+
+fn read_spaces(edit scanner: scan.Scanner) {
+  claim scanner.rest == tokens.after_spaces(old scanner.rest) and has_advanced(scanner, old scanner)
+
+  _ = scanner.eat_chars_while(char => char.is_space())
+}
+
+// Whether a scanner is in the same text as before, and no further back.
+spec fn has_advanced(scanner: scan.Scanner, before: scan.Scanner) -> Bool {
+  scanner.text == before.text
+    and scanner.rest.size <= before.rest.size
+    and scanner.rest == before.rest.bytes[before.rest.size - scanner.rest.size..]
+}
+
+fn Reader.skip_spaces(edit self) { read_spaces(edit @scanner) }
 
 // Whether only spaces are left.
 fn Reader.is_at_end(self) -> Bool {
+  claim result == tokens.is_blank(@scanner.rest)
+
   var ahead = copy @scanner
-  _ = ahead.eat_chars_while(char => char.is_space())
+  read_spaces(edit ahead)
   ahead.is_at_end()
 }
 
@@ -123,6 +163,6 @@ fn Reader.error_ahead(self, problem: Problem) -> ParseError {
   claim result.points_into(@scanner.text)
 
   var ahead = copy @scanner
-  if ahead.eat_chars_while(is_word_char).is_empty() { _ = ahead.next() }
+  if read_word(edit ahead).is_empty() { _ = ahead.next() }
   ParseError { problem, start: @scanner.offset(), end: ahead.offset() }
 }

@@ -2,7 +2,7 @@
 // all here.
 
 import ./number { Number, multiplies_by_halves, ten_to }
-import ./parts { Numeral, Part, fits, has_unit, have_sign, is_duration, is_total_of }
+import ./parts { Part, fits, has_unit, have_sign, is_duration, is_total_of, numeral_of }
 import ./problem { Problem }
 import ./span { Count, Span, Unit }
 
@@ -133,10 +133,6 @@ pub fn Tally.add_days_and_time(edit self, number: Number, unit: Unit, is_negativ
   @span = plus(with_days, :nanoseconds, fraction % day_of_24_hours, is_negative) else fail :overflow
   @seen.add(unit)
   @parts = proof_only(@parts + [part])
-}
-
-pub spec fn numeral_of(number: Number) -> Numeral {
-  Numeral { whole: number.whole, fraction: number.fraction }
 }
 
 // A part with the sign of the earlier ones is added exactly if they all still make a duration.

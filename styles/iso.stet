@@ -68,6 +68,12 @@ fn Reader.read_iso_part(edit self, is_after_t: Bool, previous: Unit?) -> Unit fa
 
 // Consumes a lower-case letter or its capital, if one comes next.
 fn eat_letter(edit scanner: scan.Scanner, letter: Char) -> Bool {
+  proved require 'a' <= letter <= 'z'
+
+  claim result == tokens.starts_with_letter(old scanner.rest, u8(Int(letter)))
+  claim scanner.rest == (old scanner.rest).bytes[if result { 1 } else { 0 }..]
+  claim has_advanced(scanner, old scanner)
+
   if scanner.peek()?.lower_ascii() != letter { return false }
   _ = scanner.next()
   true

@@ -63,7 +63,7 @@ fn Reader.read_unit(edit self, words: Vocabulary, start: Size) -> Unit fails Par
   missing = @error(:missing_unit, start)
   @skip_spaces()
   word_start = @scanner.offset()
-  word = @scanner.eat_chars_while(is_word_char)
+  word = read_word(edit @scanner)
   if word.is_empty() { fail missing }
   if words.could_mean_months(word) and not @has_any([:week, :day, :hour]) {
     @doubtful_minutes = @error(:ambiguous_unit, word_start)
@@ -83,6 +83,6 @@ fn Reader.skip_separator(edit self, words: Vocabulary) {
   @skip_spaces()
   if @scanner.eat(",") { @skip_spaces() }
   var ahead = copy @scanner
-  if words.meaning(ahead.eat_chars_while(is_word_char)) == :joiner { @scanner = ahead }
+  if words.meaning(read_word(edit ahead)) == :joiner { @scanner = ahead }
   @skip_spaces()
 }
