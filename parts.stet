@@ -116,3 +116,16 @@ pub proof fn totals_have_the_sign(parts: [Part], is_negative: Bool) {
     if is_negative { total(parts, count) <= 0 } else { total(parts, count) >= 0 }
   }
 }
+
+// A fault in the first parts can't be undone by later ones.
+pub proof fn first_parts_are_a_duration(first: [Part], all: [Part]) {
+  require first.is_prefix_of(all), is_duration(all)
+
+  claim is_duration(first)
+
+  spec later = all[first.size..]
+  spec is_negative = have_sign(all, true)
+  prove all == first + later
+  totals_have_the_sign(first, is_negative)
+  totals_have_the_sign(later, is_negative)
+}

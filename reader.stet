@@ -4,8 +4,9 @@
 part styles/clock, styles/iso, styles/worded
 
 import scan
+import ./grammar { Reading }
 import ./number { Number }
-import ./parts { numeral_of }
+import ./parts { have_sign, is_duration, is_total_of, numeral_of }
 import ./problem { ParseError, Problem }
 import ./signs { Sign, Signs, after_part }
 import ./span { Span, Unit }
@@ -35,9 +36,33 @@ type Reader {
   claim @scanner.rest == @scanner.text.bytes[@scanner.offset()..]
   claim @scanner.text.is_boundary(@scanner.offset())
   claim if @doubtful_minutes is some(error) { error.points_into(@scanner.text) }
-  claim every method {
-    @scanner.text == old @scanner.text and @scanner.remaining() <= old @scanner.remaining()
+  claim is_duration(@tally.parts) and have_sign(@tally.parts, @signs.is_negative)
+  claim if @signs == :no_parts { @tally.parts.size == 0 }
+  claim every method { @continues(old self) }
+
+// Whether this is a later point in the same text.
+spec fn Reader.continues(self, before: Reader) -> Bool {
+  @options == before.options
+    and @scanner.text == before.scanner.text
+    and @scanner.remaining() <= before.scanner.remaining()
+}
+
+spec fn Reader.reading(self) -> Reading {
+  Reading {
+    rest: @scanner.rest.bytes,
+    parts: @tally.parts,
+    signs: @signs,
+    has_doubtful_minutes: @doubtful_minutes is not none,
   }
+}
+
+// A step succeeds exactly if the grammar allows it and the parts still make a duration, and then it
+// ends where the grammar does.
+spec fn Reader.follows(self, expected: Reading?, has_succeeded: Bool) -> Bool {
+  if has_succeeded { expected == @reading() } else { not is_sound(expected) }
+}
+
+spec fn is_sound(reading: Reading?) -> Bool { reading is some(found) and is_duration(found.parts) }
 
 // Whether some characters have been read since `start`.
 spec fn Reader.is_past(self, start: Size) -> Bool {
@@ -45,6 +70,10 @@ spec fn Reader.is_past(self, start: Size) -> Bool {
 }
 
 pub fn read(text: Str, words: Vocabulary, options: Options) -> Span fails ParseError {
+  spec found = grammar.parts_in(text, words, options)
+
+  claim succeeds == (found is some(all) and is_duration(all))
+  claim if succeeds { found is some(all) and is_total_of(result, all) }
   claim if fails error { error.points_into(text) }
 
   var reader = Reader { scanner: scan.new(text), options }
@@ -57,6 +86,7 @@ pub fn read(text: Str, words: Vocabulary, options: Options) -> Span fails ParseE
 fn Reader.apply_sign(edit self, sign: Sign, start: Size) fails ParseError {
   proved require @is_past(start)
 
+  claim @follows((old self).reading().signed(sign), succeeds)
   claim if fails error { error.points_into(@scanner.text) }
 
   @signs = after_part(@signs, sign) else fail @error(:mixed_signs, start)
@@ -64,8 +94,9 @@ fn Reader.apply_sign(edit self, sign: Sign, start: Size) fails ParseError {
 
 // Adds the part that was just read, which began at `start`.
 fn Reader.add(edit self, number: Number, unit: Unit, start: Size) fails ParseError {
-  proved require @is_past(start)
+  proved require @is_past(start) and @signs != :no_parts
 
+  claim @follows((old self).reading().with_part(numeral_of(number), unit, @options), succeeds)
   claim if fails error { error.points_into(@scanner.text) }
 
   {
@@ -138,7 +169,11 @@ spec fn has_advanced(scanner: scan.Scanner, before: scan.Scanner) -> Bool {
     and scanner.rest == before.rest.bytes[before.rest.size - scanner.rest.size..]
 }
 
-fn Reader.skip_spaces(edit self) { read_spaces(edit @scanner) }
+fn Reader.skip_spaces(edit self) {
+  claim @reading() == (old self).reading().at(tokens.after_spaces(old @scanner.rest))
+
+  read_spaces(edit @scanner)
+}
 
 // Whether only spaces are left.
 fn Reader.is_at_end(self) -> Bool {
@@ -165,4 +200,15 @@ fn Reader.error_ahead(self, problem: Problem) -> ParseError {
   var ahead = copy @scanner
   if read_word(edit ahead).is_empty() { _ = ahead.next() }
   ParseError { problem, start: @scanner.offset(), end: ahead.offset() }
+}
+
+// If the whole text is a duration, then so is each beginning of it.
+proof fn stays_sound(next: Reading?, end: Reading?) {
+  require if end is some(last) { next is some(first) and first.parts.is_prefix_of(last.parts) }
+
+  claim if is_sound(end) { is_sound(next) }
+
+  if is_sound(end) and next is some(first) and end is some(last) {
+    parts.first_parts_are_a_duration(first.parts, last.parts)
+  }
 }

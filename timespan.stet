@@ -5,6 +5,8 @@ pub module
 
 must not panic
 
+import ./grammar
+import ./parts { is_duration, is_total_of }
 import ./printer
 import ./problem
 import ./reader
@@ -28,7 +30,13 @@ pub type Problem = problem.Problem
 
 // Reads the whole of a text as one duration, in whichever style it's written.
 pub fn parse(text: Str, words: Vocabulary, options: Options = Options {}) -> Span fails ParseError {
+  spec written = grammar.parts_in(text, words, options)
+
   claim terminates
+
+  // A text is read exactly if it spells some parts that make a duration, and gives their total.
+  claim succeeds == (written is some(parts) and is_duration(parts))
+  claim if succeeds { written is some(parts) and is_total_of(result, parts) }
 
   // A caller can slice the text by an error's offsets.
   claim if fails error {

@@ -19,12 +19,21 @@ fn clock_units(has_three_fields: Bool, start: ClockStart?) -> List<Unit>? {
 
 // Reads the rest of a clock, whose sign and first field began at `start`.
 fn Reader.read_clock(edit self, sign: Sign, first: Number, start: Size) fails ParseError {
-  proved require @is_past(start)
+  proved require @is_past(start) and @scanner.rest.starts_with(":")
 
+  spec before = (old self).reading()
+  spec expected = grammar.clock(before, sign, numeral_of(first), old @options)
+
+  claim @follows(expected, succeeds)
   claim if fails error { error.points_into(@scanner.text) }
 
   var fields: List<Number> = [first]
   while @scanner.rest.starts_with(":") {
+    invariant @reading() == before.at(@scanner.rest)
+    invariant 1 <= fields.size <= 3 and (fields.size > 1 or @scanner.rest.starts_with(":"))
+    invariant grammar.clock_fields(fields.map(numeral_of), @scanner.rest)
+      == grammar.clock_fields([numeral_of(first)], before.rest)
+
     if fields.size == 3 or fields.any(field => not field.fraction.is_empty()) {
       fail @error_ahead(:bad_clock)
     }
@@ -40,11 +49,26 @@ fn Reader.read_clock(edit self, sign: Sign, first: Number, start: Size) fails Pa
   // Python prints minus one hour as "-1 day, 23:00:00", and SQL would read that as minus 47 hours.
   if sign == :bare and @signs.is_negative { fail @error(:ambiguous_sign, start) }
   @apply_sign(sign, start)
-  for at, field in fields { @add(field, units[at], start) }
+  spec signed = @reading()
+  spec added = grammar.clock_parts(fields.map(numeral_of), units[0] == :hour, @signs.is_negative)
+  prove expected == Reading { ..signed, parts: signed.parts + added }
+  for at, field in fields {
+    invariant @reading() == Reading { ..signed, parts: signed.parts + added[..at] }
+
+    spec next = @reading().with_part(numeral_of(field), units[at], @options)
+    prove next.parts == signed.parts + added[..at + 1]
+    proof stays_sound(next, expected)
+    @add(field, units[at], start)
+  }
 }
 
 // A field after a colon has two digits, since 1:5 could be 1:05 or a mistyped 1:50.
 fn Reader.read_clock_field(edit self) -> Number fails ParseError {
+  spec found = tokens.first_numeral(old @scanner.rest, ".")
+
+  claim succeeds == (found is some((field, _)) and field.whole.size == 2 and field.whole[0] <= '5')
+  claim if succeeds { found == (numeral_of(result), @scanner.rest.bytes) }
+  claim @reading() == (old self).reading().at(@scanner.rest)
   claim if fails error { error.points_into(@scanner.text) }
 
   start = @scanner.offset()

@@ -16,12 +16,19 @@ table iso_unit(letter: Char, is_after_t: Bool) -> Unit? {
 }
 
 fn Reader.is_before_iso(self) -> Bool {
+  claim result == grammar.is_iso(@scanner.rest)
+
   var ahead = copy @scanner
   _ = read_sign(edit ahead)
   eat_letter(edit ahead, 'p')
 }
 
 fn Reader.read_iso(edit self) fails ParseError {
+  proved require @signs == :no_parts and grammar.is_iso(@scanner.rest)
+
+  spec expected = grammar.iso((old self).reading(), old @options)
+
+  claim @follows(expected, succeeds)
   claim if fails error { error.points_into(@scanner.text) }
 
   match read_sign(edit @scanner) {
@@ -33,9 +40,13 @@ fn Reader.read_iso(edit self) fails ParseError {
   _ = eat_letter(edit @scanner, 'p')
   var is_after_t = false, previous: Unit? = none
   loop {
+    invariant @continues(old self)
+    invariant grammar.iso_parts(@reading(), is_after_t, @options) == expected
+    invariant previous == @tally.parts.last()?.unit
     decreases @scanner.remaining()
 
     if not is_after_t { is_after_t = eat_letter(edit @scanner, 't') }
+    proof stays_sound(grammar.iso_part(@reading(), is_after_t, @options), expected)
     previous = @read_iso_part(is_after_t, previous)
     if @is_at_end() { return }
   }
@@ -43,6 +54,10 @@ fn Reader.read_iso(edit self) fails ParseError {
 
 // Reads a number and its letter, and returns its unit.
 fn Reader.read_iso_part(edit self, is_after_t: Bool, previous: Unit?) -> Unit fails ParseError {
+  proved require previous == @tally.parts.last()?.unit
+
+  claim @follows(grammar.iso_part((old self).reading(), is_after_t, @options), succeeds)
+  claim if succeeds { result == @tally.parts.last()?.unit }
   claim if fails error { error.points_into(@scanner.text) }
 
   start = @scanner.offset()

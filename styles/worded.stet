@@ -4,11 +4,17 @@
 part of reader
 
 fn Reader.read_worded(edit self, words: Vocabulary) fails ParseError {
+  spec expected = grammar.worded((old self).reading(), words, old @options)
+
+  claim @follows(expected, succeeds)
   claim if fails error { error.points_into(@scanner.text) }
 
   loop {
+    invariant @continues(old self)
+    invariant grammar.worded(@reading(), words, @options) == expected
     decreases @scanner.remaining()
 
+    proof stays_sound(grammar.worded_part(@reading(), words, @options), expected)
     @read_part(words)
     if @is_at_end() { break }
     @skip_separator(words)
@@ -24,6 +30,7 @@ fn Reader.read_worded(edit self, words: Vocabulary) fails ParseError {
 
 fn Reader.read_part(edit self, words: Vocabulary) fails ParseError {
   claim if succeeds { @scanner.remaining() < old @scanner.remaining() }
+  claim @follows(grammar.worded_part((old self).reading(), words, @options), succeeds)
   claim if fails error { error.points_into(@scanner.text) }
 
   is_first = @signs == :no_parts
@@ -49,6 +56,7 @@ fn Reader.read_part(edit self, words: Vocabulary) fails ParseError {
 
 // Some people write 1,500 for 1500, and others for 1.5.
 fn Reader.refuse_comma(self) fails ParseError {
+  claim fails == tokens.starts_with_mark(@scanner.rest, ",")
   claim if fails error { error.points_into(@scanner.text) }
 
   if is_before_digit(@scanner, ",") { fail @error_ahead(:ambiguous_comma) }
@@ -58,6 +66,9 @@ fn Reader.refuse_comma(self) fails ParseError {
 fn Reader.read_unit(edit self, words: Vocabulary, start: Size) -> Unit fails ParseError {
   proved require @is_past(start)
 
+  spec expected = grammar.unit_word((old self).reading(), words)
+
+  claim if succeeds { expected == (result, @reading()) } else { expected is none }
   claim if fails error { error.points_into(@scanner.text) }
 
   missing = @error(:missing_unit, start)
@@ -80,6 +91,8 @@ fn Reader.has_any(self, units: [Unit]) -> Bool { units.any(unit => @tally.has(un
 
 // Between two parts there may be a comma, a joiner, both or neither.
 fn Reader.skip_separator(edit self, words: Vocabulary) {
+  claim @reading() == (old self).reading().at(grammar.after_separator(old @scanner.rest, words))
+
   @skip_spaces()
   if @scanner.eat(",") { @skip_spaces() }
   var ahead = copy @scanner

@@ -1,0 +1,226 @@
+// Says which parts a text spells, for claims to use. None of this is compiled. It doesn't do any
+// arithmetic or say why a text is refused, and it has to be kept apart from the reader that it
+// checks.
+
+import ./parts { Numeral, Part, has_unit }
+import ./reader { Options }
+import ./signs { Sign, Signs, after_part }
+import ./span { Unit }
+import ./tokens
+import ./vocabulary { Meaning, Vocabulary }
+
+// The parts that have been found, and the text that's left.
+pub spec data Reading {
+  rest: List<u8>,
+  parts: List<Part>,
+  signs: Signs,
+  has_doubtful_minutes: Bool,
+}
+
+// Returns none if the text is malformed or ambiguous, or has mixed signs.
+pub spec fn parts_in(text: [u8], words: Vocabulary, options: Options) -> List<Part>? {
+  start = first_reading(tokens.after_spaces(text))
+  end = if is_iso(start.rest) { try iso(start, options) } else { try worded(start, words, options) }
+  end.parts
+}
+
+pub spec fn first_reading(text: [u8]) -> Reading {
+  Reading { rest: text, parts: [], signs: :no_parts, has_doubtful_minutes: false }
+}
+
+pub spec fn Reading.at(self, rest: [u8]) -> Reading { Reading { ..self, rest } }
+
+pub spec fn Reading.signed(self, sign: Sign) -> Reading? {
+  Reading { ..self, signs: try after_part(@signs, sign) }
+}
+
+pub spec fn Reading.with_part(self, numeral: Numeral, unit: Unit, options: Options) -> Reading {
+  is_split = options.splits_days and unit is :week | :day
+  part = Part { numeral, unit, is_negative: @signs.is_negative, is_split }
+  Reading { ..self, parts: @parts + [part] }
+}
+
+// ## The compact and worded styles
+
+pub spec fn worded(before: Reading, words: Vocabulary, options: Options) -> Reading? {
+  decreases before.rest.size
+  claim if result is some(after) { before.parts.is_prefix_of(after.parts) }
+
+  next = try worded_part(before, words, options)
+  if tokens.is_blank(next.rest) {
+    return if could_have_months(next) { none } else { next }
+  }
+
+  worded(next.at(after_separator(next.rest, words)), words, options)
+}
+
+pub spec fn could_have_months(reading: Reading) -> Bool {
+  parts = reading.parts
+  reading.has_doubtful_minutes
+    and (has_unit(parts, :year) or has_unit(parts, :week) or has_unit(parts, :day))
+    and not has_unit(parts, :month)
+}
+
+pub spec fn after_separator(text: [u8], words: Vocabulary) -> [u8] {
+  claim result.size <= text.size
+
+  var rest = tokens.after_spaces(text)
+  if tokens.starts_with_byte(rest, ',') { rest = tokens.after_spaces(rest[1..]) }
+  if meaning(tokens.first_word(rest), words) == :joiner { rest = tokens.after_word(rest) }
+  tokens.after_spaces(rest)
+}
+
+// A sign, and then a clock, a number with its word, or a zero that's the whole duration.
+pub spec fn worded_part(before: Reading, words: Vocabulary, options: Options) -> Reading? {
+  opaque
+
+  claim if result is some(after) {
+    after.rest.size < before.rest.size and before.parts.is_prefix_of(after.parts)
+  }
+
+  is_first = before.signs == :no_parts
+  sign = tokens.first_sign(before.rest)
+  unsigned = tokens.after_spaces(tokens.after_sign(before.rest))
+  if not is_first and tokens.starts_with_byte(unsigned, '.') { return none }
+  (numeral, rest) = try tokens.first_numeral(unsigned, ".")
+  if tokens.starts_with_byte(rest, ':') { return clock(before.at(rest), sign, numeral, options) }
+  if tokens.starts_with_mark(rest, ",") { return none }
+  if is_first and is_zero(numeral) and tokens.is_blank(rest) { return before.at(rest) }
+
+  (unit, named) = try unit_word(before.at(rest), words)
+  after = (try named.signed(sign)).with_part(numeral, unit, options)
+  has_period =
+    tokens.starts_with_byte(after.rest, '.') and not tokens.starts_with_mark(after.rest, ".")
+  if has_period { after.at(after.rest[1..]) } else { after }
+}
+
+pub spec fn is_zero(numeral: Numeral) -> Bool {
+  (every digit in numeral.whole { digit == '0' })
+    and every digit in numeral.fraction { digit == '0' }
+}
+
+pub spec fn unit_word(before: Reading, words: Vocabulary) -> (Unit, Reading)? {
+  text = tokens.after_spaces(before.rest)
+  word = tokens.first_word(text)
+  if word.size == 0 { return none }
+  some(:unit(unit)) = meaning(word, words) else return none
+
+  parts = before.parts
+  is_doubtful = could_mean_months(word, words)
+    and not (has_unit(parts, :week) or has_unit(parts, :day) or has_unit(parts, :hour))
+  has_doubtful_minutes = before.has_doubtful_minutes or is_doubtful
+  (unit, Reading { ..before, rest: tokens.after_word(text), has_doubtful_minutes })
+}
+
+pub spec fn meaning(word: [u8], words: Vocabulary) -> Meaning? { words.meaning(try as_text(word)) }
+
+pub spec fn could_mean_months(word: [u8], words: Vocabulary) -> Bool {
+  as_text(word) is some(text) and words.could_mean_months(text)
+}
+
+// The table can only be asked about bytes that a Str could hold.
+spec fn as_text(bytes: [u8]) -> Str? {
+  if bytes.size <= Size.max_items() { bytes.utf8() } else { none }
+}
+
+// ## Clocks
+
+// The rest of a clock, after its sign and its first field.
+pub spec fn clock(before: Reading, sign: Sign, first: Numeral, options: Options) -> Reading? {
+  opaque
+
+  claim if result is some(after) {
+    after.rest.size <= before.rest.size and before.parts.is_prefix_of(after.parts)
+  }
+
+  (fields, rest) = try clock_fields([first], before.rest)
+  if tokens.starts_with_mark(rest, ",") { return none }
+  if fields.size < 3 and options.clock_start is none { return none }
+  if sign == :bare and before.signs.is_negative { return none }
+
+  signed = try before.at(rest).signed(sign)
+  starts_with_hours = fields.size == 3 or options.clock_start == :hours
+  parts = clock_parts(fields, starts_with_hours, signed.signs.is_negative)
+  Reading { ..signed, parts: signed.parts + parts }
+}
+
+// Returns all of a clock's fields, given the first few, and what follows them.
+pub spec fn clock_fields(fields: [Numeral], text: [u8]) -> (List<Numeral>, [u8])? {
+  decreases text.size
+  claim if result is some((_, rest)) { rest.size <= text.size }
+
+  if not tokens.starts_with_byte(text, ':') { return (fields, text) }
+  if fields.size == 3 or any field in fields { field.fraction.size > 0 } { return none }
+  (field, rest) = try tokens.first_numeral(text[1..], ".")
+  if field.whole.size != 2 or field.whole[0] > '5' { return none }
+  clock_fields(fields + [field], rest)
+}
+
+pub spec fn clock_parts(
+  fields: [Numeral],
+  starts_with_hours: Bool,
+  is_negative: Bool,
+) -> List<Part> {
+  range_list(0, fields.size).map(at => {
+    unit: Unit = match if starts_with_hours { at } else { at + 1 } {
+      0 => :hour
+      1 => :minute
+      else => :second
+    }
+
+    Part { numeral: fields[at], unit, is_negative, is_split: false }
+  })
+}
+
+// ## ISO 8601
+
+pub spec fn is_iso(text: [u8]) -> Bool { tokens.starts_with_letter(tokens.after_sign(text), 'p') }
+
+pub spec fn iso(before: Reading, options: Options) -> Reading? {
+  if not is_iso(before.rest) { return none }
+  signs: Signs = match tokens.first_sign(before.rest) {
+    :bare => :no_parts
+    :plus => :positive
+    :minus => :minus_for_all
+  }
+
+  iso_parts(Reading { ..before, rest: tokens.after_sign(before.rest)[1..], signs }, false, options)
+}
+
+pub spec fn iso_parts(before: Reading, was_after_t: Bool, options: Options) -> Reading? {
+  decreases before.rest.size
+  claim if result is some(after) { before.parts.is_prefix_of(after.parts) }
+
+  has_t = not was_after_t and tokens.starts_with_letter(before.rest, 't')
+  is_after_t = was_after_t or has_t
+  next = try iso_part(if has_t { before.at(before.rest[1..]) } else { before }, is_after_t, options)
+  if tokens.is_blank(next.rest) { next } else { iso_parts(next, is_after_t, options) }
+}
+
+pub spec fn iso_part(before: Reading, is_after_t: Bool, options: Options) -> Reading? {
+  opaque
+
+  claim if result is some(after) {
+    after.rest.size < before.rest.size and before.parts.is_prefix_of(after.parts)
+  }
+
+  (numeral, rest) = try tokens.first_numeral(tokens.after_sign(before.rest), ascii_set(".,"))
+  unit = try lettered_unit(try rest.first(), is_after_t)
+  if before.parts.last() is some(last) and Int(unit) < Int(last.unit) { return none }
+
+  var signed = try before.at(rest[1..]).signed(tokens.first_sign(before.rest))
+  if signed.signs == :minus_on_first { signed.signs = :minus_on_each }
+  signed.with_part(numeral, unit, options)
+}
+
+pub spec fn lettered_unit(letter: u8, is_after_t: Bool) -> Unit? {
+  match letter {
+    'Y' | 'y' if not is_after_t => :year
+    'M' | 'm' => if is_after_t { :minute } else { :month }
+    'W' | 'w' if not is_after_t => :week
+    'D' | 'd' if not is_after_t => :day
+    'H' | 'h' if is_after_t => :hour
+    'S' | 's' if is_after_t => :second
+    else => none
+  }
+}
