@@ -17,6 +17,17 @@ pub spec fn numeral_of(number: Number) -> Numeral {
   Numeral { whole: number.whole, fraction: number.fraction }
 }
 
+pub spec fn Numeral.written(self) -> List<u8> {
+  if @fraction.size == 0 { @whole } else { @whole + ['.'] + @fraction }
+}
+
+// Whether it's all digits, and has one before the point.
+pub spec fn Numeral.is_plain(self) -> Bool {
+  @whole.size > 0
+    and (every digit in @whole { '0' <= digit <= '9' })
+    and every digit in @fraction { '0' <= digit <= '9' }
+}
+
 // The number is exactly without_point / scale.
 pub spec fn Numeral.without_point(self) -> Int {
   claim result >= 0

@@ -1,5 +1,9 @@
 // Splits a span into the amounts that are printed, such as 1 hour and 30.5 seconds.
 
+part proofs/terms
+
+import ./number { ten_to }
+import ./parts { Numeral }
 import ./span { Count, Span, Unit }
 
 const billion = 1_000_000_000
@@ -48,7 +52,16 @@ pub spec fn total_billionths(terms: [Term]) -> Int {
 
 // Returns the term's number, as in 90 or 1.25, with at least `width` digits before the point.
 pub fn Term.number(self, width: u8 = 1) -> Text {
+  claim result == @numeral(width).written()
+
   whole = @whole.zero_pad(width)
   if @billionths == 0 { return whole }
   "{whole}.{@billionths.zero_pad(9).trim_end_chars("0")}"
+}
+
+pub spec fn Term.numeral(self, width: Int) -> Numeral {
+  opaque
+
+  fraction = if @billionths == 0 { [] } else { zero_padded(@billionths, 9).trim_end_chars("0") }
+  Numeral { whole: zero_padded(@whole, width), fraction }
 }
