@@ -40,6 +40,8 @@ pub spec fn after_word(text: [u8]) -> [u8] {
 // This is empty if the text doesn't start with a word.
 pub spec fn first_word(text: [u8]) -> [u8] { text[..text.size - after_word(text).size] }
 
+pub spec fn is_word(text: [u8]) -> Bool { text.size > 0 and after_word(text).size == 0 }
+
 pub spec fn starts_with_byte(text: [u8], byte: u8) -> Bool { text.size > 0 and text[0] == byte }
 
 // Whether the text starts with a lower-case ASCII letter, or its capital.
@@ -76,4 +78,24 @@ pub spec fn first_numeral(text: [u8], points: AsciiSet) -> (Numeral, [u8])? {
   }
 
   if whole.size == 0 { none } else { (Numeral { whole, fraction: [] }, rest) }
+}
+
+// ## Lemmas
+
+pub proof fn word_chars_make_a_word(text: [u8]) {
+  require is_utf8(text)
+  require every point in utf8_chars(text) {
+    u32.of(point) is some(code) and Char.of(code) is some(char) and is_word_char(char)
+  }
+
+  decreases text.size
+
+  claim after_word(text).size == 0
+
+  if text.size > 0 {
+    utf8_rest(text)
+    prove utf8_chars(text)[0] == utf8_point(text, 0)
+    prove utf8_chars(text)[1..] == utf8_chars(after_char(text))
+    word_chars_make_a_word(after_char(text))
+  }
 }

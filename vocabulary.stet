@@ -2,6 +2,7 @@
 
 import unicode
 import ./span { Count, Unit }
+import ./tokens
 
 // The words for one unit. All of them are read. The compact style prints `short`, and the worded
 // style prints `singular` after a 1 and `plural` after any other number.
@@ -22,6 +23,24 @@ pub type Vocabulary {
   meanings: Map<Text, Meaning>,
 }
   claim every unit in needed_units { @rows.has(unit) }
+  // Each word that's printed is read as one word, with the same meaning.
+  claim every unit, row in @rows { defines_row(@meanings, row, unit) }
+  claim if @joiner is some(word) { defines(@meanings, word, :joiner) }
+
+// A type's claim has to say that the code it calls returns, since `key` could run out of memory.
+spec fn defines(meanings: Map<Text, Meaning>, word: Str, meaning: Meaning) -> Bool {
+  tokens.is_word(word) and key(word) returns _ and meanings.get(key(word)) == meaning
+}
+
+spec fn defines_row(meanings: Map<Text, Meaning>, row: UnitWords, unit: Unit) -> Bool {
+  defines(meanings, row.short, :unit(unit))
+    and defines(meanings, row.singular, :unit(unit))
+    and defines(meanings, row.plural, :unit(unit))
+}
+
+spec fn keeps(meanings: Map<Text, Meaning>, before: Map<Text, Meaning>) -> Bool {
+  every word, meaning in before { meanings.get(word) == meaning }
+}
 
 pub type VocabularyError =
   | not_a_word(Text)
@@ -47,16 +66,17 @@ const needed_units: List<Unit> = [:month, :day, :second]
 pub fn Vocabulary.new(rows: [UnitWords], joiners: [Text] = []) -> Vocabulary fails VocabularyError {
   var by_unit = Map<Unit, UnitWords>(), meanings = Map<Text, Meaning>()
   for row in rows {
+    invariant every unit, known in by_unit { defines_row(meanings, known, unit) }
+
     if by_unit.has(row.unit) { fail :repeated_unit(row.unit) }
     by_unit[row.unit] = row
-    for word in [row.short, row.singular, row.plural] {
-      define(edit meanings, word, :unit(row.unit))
-    }
-
-    for word in row.others { define(edit meanings, word, :unit(row.unit)) }
+    define_all(edit meanings, [row.short, row.singular, row.plural], :unit(row.unit))
+    define_all(edit meanings, row.others, :unit(row.unit))
   }
 
-  for word in joiners { define(edit meanings, word, :joiner) }
+  define_all(edit meanings, joiners, :joiner)
+  prove every unit, row in by_unit { defines_row(meanings, row, unit) }
+
   if needed_units.first_where(unit => not by_unit.has(unit)) is some(unit) {
     fail :missing_unit(unit)
   }
@@ -64,12 +84,36 @@ pub fn Vocabulary.new(rows: [UnitWords], joiners: [Text] = []) -> Vocabulary fai
   Vocabulary { rows: by_unit, joiner: joiners.first(), meanings }
 }
 
+fn define_all(edit meanings: Map<Text, Meaning>, words: [Text], meaning: Meaning)
+    fails VocabularyError {
+  claim keeps(meanings, old meanings)
+  claim if succeeds {
+    every word in words { defines(meanings, word, meaning) }
+  }
+
+  for at, word in words {
+    invariant keeps(meanings, old meanings)
+    invariant every done in words[..at] { defines(meanings, done, meaning) }
+
+    define(edit meanings, word, meaning)
+  }
+}
+
 fn define(edit meanings: Map<Text, Meaning>, word: Str, meaning: Meaning) fails VocabularyError {
+  claim keeps(meanings, old meanings)
+  claim if succeeds { defines(meanings, word, meaning) }
+
   if word.is_empty() or not word.char_list().all(is_word_char) { fail :not_a_word(word) }
+  proof tokens.word_chars_make_a_word(word)
   if meanings.get_or_insert(key(word), meaning) != meaning { fail :two_meanings(word) }
 }
 
 internal fn Vocabulary.meaning(self, word: Str) -> Meaning? { @meanings.get(key(word)) }
+
+// Whether something is one whole word, with this meaning.
+internal spec fn Vocabulary.reads(self, word: Str, meaning: Meaning) -> Bool {
+  defines(@meanings, word, meaning)
+}
 
 // Whether a word for minutes is also how the word for a month begins, as m is in English.
 internal fn Vocabulary.could_mean_months(self, word: Str) -> Bool {
@@ -82,12 +126,15 @@ internal fn Vocabulary.has(self, unit: Unit) -> Bool { @rows.has(unit) }
 internal fn Vocabulary.row(self, unit: Unit) -> read UnitWords {
   proved require @has(unit)
 
+  claim every word in [result.short, result.singular, result.plural] { @reads(word, :unit(unit)) }
+
   @rows.get(unit) else never
 }
 
 // Returns the table's units for one count, longest first.
 internal fn Vocabulary.units_of(self, count: Count) -> List<Unit> {
   claim every unit in result { unit.count == count and @has(unit) }
+  claim every at in 1..result.size { Int(result[at - 1]) < Int(result[at]) }
   claim result.size > 0 and 1_000_000_000 % result[result.size - 1].size == 0
 
   Unit.all.filter(unit => unit.count == count and @has(unit))
