@@ -1,7 +1,7 @@
 // Prints a span in each style. The reader has to take all of these without any options.
 
-import ./span { Count, Span, Unit }
-import ./terms { Term, split }
+import ./span { Span }
+import ./terms { Term, describe, split, split_without_zeros, splits_describe }
 import ./vocabulary { Vocabulary }
 
 pub type Style = compact | worded | clock | iso
@@ -86,6 +86,8 @@ fn with_word(term: Term, style: Style, words: Vocabulary) -> Text {
 fn word_for(term: Term, style: Style, words: Vocabulary) -> Str {
   proved require words.has(term.unit)
 
+  claim words.reads(result, :unit(term.unit))
+
   row = words.row(term.unit)
   if style != :worded { row.short } else if term.is_one() { row.singular } else { row.plural }
 }
@@ -93,17 +95,21 @@ fn word_for(term: Term, style: Style, words: Vocabulary) -> Str {
 // Splits a span among the table's units, and leaves out those that it has none of.
 fn terms_in(span: Span, style: Style, words: Vocabulary) -> List<Term> {
   claim every term in result { words.has(term.unit) }
+  claim result.size > 0 and describe(result, span)
 
   if span == Span.zero() { return [Term.zero(:second)] }
-  var terms = List<Term>()
-  for count in Count.all { terms.append(split(span, count, words.units_of(count))) }
-  terms.retain(term => not term.is_zero())
+  months = split_without_zeros(span, :months, words.units_of(:months))
+  days = split_without_zeros(span, :days, words.units_of(:days))
+  time = split_without_zeros(span, :nanoseconds, words.units_of(:nanoseconds))
+  proof splits_describe(months, days, time, span)
+  var terms = months + days + time
 
   // The reader refuses 1y6m, so a year and six minutes is 1y0d6m.
   if style != :clock
       and terms is [first, next, ..]
       and first.unit == :year
       and words.could_mean_months(word_for(next, style, words)) {
+    prove next.unit == :minute
     terms.insert(1, Term.zero(:day))
   }
 
