@@ -1,6 +1,7 @@
 // Prints a span in each style. The reader has to take all of these without any options.
 
-import ./span { Span }
+import ./layout
+import ./span { Span, Unit }
 import ./terms { Term, describe, split, split_without_zeros, splits_describe }
 import ./vocabulary { Vocabulary }
 
@@ -53,24 +54,48 @@ fn clock(span: Span, words: Vocabulary) -> Text {
   parts.map(part => sign(span) + part).join(" ")
 }
 
-// Weeks are left out, since ISO 8601-1 doesn't let them stand beside other units.
 fn iso(span: Span) -> Text {
-  if span == Span.zero() { return "PT0S" }
-  years_and_months = lettered(split(span, :months, [:year, :month]), ["Y", "M"])
-  days = lettered(split(span, :days, [:day]), ["D"])
-  time = lettered(split(span, :nanoseconds, [:hour, :minute, :second]), ["H", "M", "S"])
-  "{sign(span)}P{years_and_months}{days}{if time.is_empty() { "" } else { "T" }}{time}"
-}
+  claim every words: Vocabulary { layout.spells(result, span, words) }
 
-fn lettered(terms: [Term], letters: [Str]) -> Text {
-  proved require terms.size == letters.size
-
-  var text = ""
+  terms = iso_terms(span)
+  var text = "{sign(span)}P", has_t = false
   for at, term in terms {
-    if not term.is_zero() { text += term.number() + letters[at] }
+    invariant text + layout.iso_from(terms, at) == layout.in_iso(terms, span.is_negative())
+    invariant has_t == (at > 0 and terms[at - 1].unit.count == :nanoseconds)
+
+    if term.unit.count == :nanoseconds and not has_t {
+      text += "T"
+      has_t = true
+    }
+
+    text += term.number() + iso_letter(term.unit)
+  }
+
+  prove every words: Vocabulary { layout.spells(text, span, words) } by {
+    layout.iso_spells(terms, span, words)
   }
 
   text
+}
+
+// Weeks are left out, since ISO 8601-1 doesn't let them stand beside other units.
+fn iso_terms(span: Span) -> List<Term> {
+  claim result.size > 0 and describe(result, span) and layout.has_iso_units(result)
+
+  if span == Span.zero() { return [Term.zero(:second)] }
+  months = split_without_zeros(span, :months, [:year, :month])
+  days = split_without_zeros(span, :days, [:day])
+  time = split_without_zeros(span, :nanoseconds, [:hour, :minute, :second])
+  proof splits_describe(months, days, time, span)
+  months + days + time
+}
+
+table iso_letter(unit: Unit) -> Str {
+  :year             => "Y"
+  :month or :minute => "M"
+  :day              => "D"
+  :hour             => "H"
+  else              => "S"
 }
 
 fn sign(span: Span) -> Str {

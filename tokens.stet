@@ -99,3 +99,27 @@ pub proof fn word_chars_make_a_word(text: [u8]) {
     word_chars_make_a_word(after_char(text))
   }
 }
+
+pub proof fn numeral_is_read(numeral: Numeral, later: [u8], points: AsciiSet) {
+  require numeral.is_plain(), points.has('.')
+  require later.size == 0 or not ('0' <= later[0] <= '9' or points.has(later[0]))
+
+  claim first_numeral(numeral.written() + later, points) == (numeral, later)
+
+  if numeral.fraction.size == 0 {
+    digits_are_read(numeral.whole, later)
+  } else {
+    spec rest = ['.'] + numeral.fraction + later
+    prove numeral.written() + later == numeral.whole + rest
+    digits_are_read(numeral.whole, rest)
+    digits_are_read(numeral.fraction, later)
+    prove rest[1..] == numeral.fraction + later
+  }
+}
+
+proof fn digits_are_read(digits: [u8], later: [u8]) {
+  require every digit in digits { '0' <= digit <= '9' }
+  require later.size == 0 or not '0' <= later[0] <= '9'
+
+  claim first_digits(digits + later) == digits
+}
