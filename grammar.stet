@@ -112,10 +112,16 @@ pub spec fn unit_word(before: Reading, words: Vocabulary) -> (Unit, Reading)? {
   (unit, Reading { ..before, rest: tokens.after_word(text), has_doubtful_minutes })
 }
 
-pub spec fn meaning(word: [u8], words: Vocabulary) -> Meaning? { words.meaning(try as_text(word)) }
+// These two have a value even if the table's code would run out of memory.
+pub spec fn meaning(word: [u8], words: Vocabulary) -> Meaning? {
+  text = try as_text(word)
+  if words.meaning(text) returns _ { words.meaning(text) } else { none }
+}
 
 pub spec fn could_mean_months(word: [u8], words: Vocabulary) -> Bool {
-  as_text(word) is some(text) and words.could_mean_months(text)
+  as_text(word) is some(text)
+    and words.could_mean_months(text) returns _
+    and words.could_mean_months(text)
 }
 
 // The table can only be asked about bytes that a Str could hold.

@@ -1,15 +1,16 @@
 // How each style lays out a span's terms, for claims to use. None of this is compiled.
 
-part proofs/iso
+part proofs/iso, proofs/worded
 
 import ./grammar { Reading }
-import ./parts { Numeral, is_duration, is_total_of }
+import ./parts { Numeral, Part, has_unit, is_duration, is_total_of }
+import ./printer { Style }
 import ./reader { Options }
-import ./signs { Signs }
+import ./signs { Sign, Signs, after_part }
 import ./span { Span, Unit }
 import ./terms { Term, are_ordered, are_read_from, describe, numeral_is_exact, terms_add_up }
 import ./tokens
-import ./vocabulary { Vocabulary }
+import ./vocabulary { Meaning, Vocabulary, joiner_is_read }
 
 // Whether a text spells parts that make up this span, whatever options it's read with.
 pub spec fn spells(text: [u8], span: Span, words: Vocabulary) -> Bool {
@@ -26,6 +27,55 @@ pub spec fn spells_with(text: [u8], span: Span, words: Vocabulary, options: Opti
 
 spec fn minus(is_negative: Bool) -> List<u8> {
   if is_negative { ['-'] } else { [] }
+}
+
+// ## Numbers with words
+
+pub spec data Listing { terms: List<Term>, is_negative: Bool, style: Style, words: Vocabulary }
+
+pub spec fn Listing.from(self, at: Int) -> List<u8> {
+  decreases @terms.size - at
+
+  if 0 <= at < @terms.size { @gap(at) + @item(at) + @from(at + 1) } else { [] }
+}
+
+pub spec fn Listing.gap(self, at: Int) -> List<u8> {
+  if at == 0 { return [] }
+  match @style {
+    :worded if at == @terms.size - 1 and @words.joiner is some(joiner) => " " + joiner + " "
+    :worded => ", "
+    :clock => " "
+    else => ""
+  }
+}
+
+pub spec fn Listing.item(self, at: Int) -> List<u8> {
+  require 0 <= at < @terms.size
+
+  minus(@has_minus(at)) + @terms[at].numeral(1).written() + space(@style == :worded) + @word(at)
+}
+
+spec fn Listing.has_minus(self, at: Int) -> Bool { @is_negative and (at == 0 or @style == :clock) }
+
+spec fn space(is_wanted: Bool) -> List<u8> {
+  if is_wanted { [' '] } else { [] }
+}
+
+pub spec fn Listing.word(self, at: Int) -> List<u8> {
+  require 0 <= at < @terms.size
+
+  term = @terms[at]
+  if not @words.has(term.unit) { return [] }
+  row = @words.row(term.unit)
+  if @style != :worded { row.short } else if term.is_one() { row.singular } else { row.plural }
+}
+
+// Whether the table has every unit, and no word for minutes stands where months would.
+pub spec fn Listing.is_clear(self) -> Bool {
+  (every term in @terms { @words.has(term.unit) })
+    and not (@terms.size > 1
+      and @terms[0].unit == :year
+      and grammar.could_mean_months(@word(1), @words))
 }
 
 // ## ISO 8601

@@ -1,6 +1,7 @@
 // Prints a span in each style. The reader has to take all of these without any options.
 
-import ./layout
+import ./grammar
+import ./layout { Listing }
 import ./span { Span, Unit }
 import ./terms { Term, describe, split, split_without_zeros, splits_describe }
 import ./vocabulary { Vocabulary }
@@ -9,34 +10,56 @@ pub type Style = compact | worded | clock | iso
 
 pub fn print(span: Span, style: Style, words: Vocabulary) -> Text {
   match style {
-    :compact => compact(span, words)
-    :worded => worded(span, words)
+    :compact | :worded => in_words(span, style, words)
     :clock => clock(span, words)
     :iso => iso(span)
   }
 }
 
-fn compact(span: Span, words: Vocabulary) -> Text {
-  sign(span)
-    + terms_in(span, :compact, words).map(term => with_word(term, :compact, words)).join("")
+fn in_words(span: Span, style: Style, words: Vocabulary) -> Text {
+  proved require style is :compact | :worded
+
+  claim layout.spells(result, span, words)
+
+  terms = terms_in(span, style, words)
+  proof layout.listing_spells(
+    Listing { terms, is_negative: span.is_negative(), style, words },
+    span,
+  )
+  listed(terms, span, style, words)
 }
 
-fn worded(span: Span, words: Vocabulary) -> Text {
-  terms = terms_in(span, :worded, words)
-  var text: Text = sign(span)
-  for at, term in terms {
-    if at > 0 {
-      text += if at == terms.size - 1 and words.joiner is some(joiner) {
-        " {joiner} "
-      } else {
-        ", "
-      }
-    }
+// Writes each term with its word. A clock needs a sign of its own, so in that style every part gets
+// one.
+fn listed(terms: [Term], span: Span, style: Style, words: Vocabulary) -> Text {
+  proved require every term in terms { words.has(term.unit) }
 
-    text += with_word(term, :worded, words)
+  spec listing = Listing { terms, is_negative: span.is_negative(), style, words }
+
+  claim result == listing.from(0)
+
+  var text = ""
+  for at, term in terms {
+    invariant text + listing.from(at) == listing.from(0)
+
+    spec before = text
+    if at > 0 { text += gap(style, at == terms.size - 1, words) }
+    prove text == before + listing.gap(at)
+    if at == 0 or style == :clock { text += sign(span) }
+    text += with_word(term, style, words)
+    prove text == before + listing.gap(at) + listing.item(at)
   }
 
   text
+}
+
+fn gap(style: Style, is_last: Bool, words: Vocabulary) -> Text {
+  match style {
+    :worded if is_last and words.joiner is some(joiner) => " {joiner} "
+    :worded => ", "
+    :clock => " "
+    :compact | :iso => ""
+  }
 }
 
 // The clock always has three fields. It needs a sign of its own, so every part gets one.
@@ -121,6 +144,8 @@ fn word_for(term: Term, style: Style, words: Vocabulary) -> Str {
 fn terms_in(span: Span, style: Style, words: Vocabulary) -> List<Term> {
   claim every term in result { words.has(term.unit) }
   claim result.size > 0 and describe(result, span)
+  claim style == :clock
+    or Listing { terms: result, is_negative: span.is_negative(), style, words }.is_clear()
 
   if span == Span.zero() { return [Term.zero(:second)] }
   months = split_without_zeros(span, :months, words.units_of(:months))
@@ -136,6 +161,15 @@ fn terms_in(span: Span, style: Style, words: Vocabulary) -> List<Term> {
       and words.could_mean_months(word_for(next, style, words)) {
     prove next.unit == :minute
     terms.insert(1, Term.zero(:day))
+  }
+
+  // These steps keep the proof quick.
+  spec listing = Listing { terms, is_negative: span.is_negative(), style, words }
+  prove if style != :clock and terms.size > 1 and terms[0].unit == :year {
+    not grammar.could_mean_months(listing.word(1), words)
+  } by {
+    prove listing.word(1) == word_for(terms[1], style, words)
+    prove not words.could_mean_months(word_for(terms[1], style, words))
   }
 
   terms

@@ -123,3 +123,34 @@ proof fn digits_are_read(digits: [u8], later: [u8]) {
 
   claim first_digits(digits + later) == digits
 }
+
+// A word ends where a digit, a space or a comma follows it.
+pub proof fn word_is_read(word: [u8], later: [u8]) {
+  require after_word(word).size == 0
+  require later.size == 0 or later[0] is '0'..='9' | ' ' | ','
+  decreases word.size
+
+  claim after_word(word + later) == later and first_word(word + later) == word
+
+  if word.size > 0 {
+    first_char_stays(word, later)
+    word_is_read(after_char(word), later)
+  }
+}
+
+// Nothing else in a duration can start as a word does.
+pub proof fn word_stands_apart(word: [u8], later: [u8]) {
+  require is_word(word)
+
+  claim after_spaces(word + later) == word + later
+  claim word[0] is not '0'..='9' | '.' | ',' | ':'
+
+  first_char_stays(word, later)
+}
+
+proof fn first_char_stays(text: [u8], later: [u8]) {
+  require first_char(text) is not none
+
+  claim first_char(text + later) == first_char(text)
+  claim after_char(text + later) == after_char(text) + later
+}

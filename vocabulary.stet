@@ -121,6 +121,10 @@ internal fn Vocabulary.could_mean_months(self, word: Str) -> Bool {
     and unicode.name_key(@row(:month).singular).starts_with(unicode.name_key(word))
 }
 
+internal proof fn joiner_is_read(words: Vocabulary) {
+  claim if words.joiner is some(word) { words.reads(word, :joiner) }
+}
+
 internal fn Vocabulary.has(self, unit: Unit) -> Bool { @rows.has(unit) }
 
 internal fn Vocabulary.row(self, unit: Unit) -> read UnitWords {

@@ -1,0 +1,247 @@
+// Numbers that are printed with words read back.
+
+part of layout
+
+pub proof fn listing_spells(listing: Listing, span: Span) {
+  require listing.terms.size > 0, describe(listing.terms, span), listing.is_clear()
+  require listing.is_negative == span.is_negative()
+
+  spec text = listing.from(0)
+  spec words = listing.words
+
+  claim spells(text, span, words)
+
+  spec start = grammar.first_reading(text)
+  prove text == listing.item(0) + listing.from(1)
+  item_starts_with_number(listing, 0, listing.from(1))
+  number_is_not_iso(text)
+  prove every options: Options { spells_with(text, span, words, options) } by {
+    listing_is_read_from(start, listing, 0, options)
+    if grammar.worded(start, words, options) is some(end) {
+      terms_add_up(end.parts, listing.terms, span)
+    }
+  }
+}
+
+// The signs that the reader has seen before an item.
+spec fn Listing.signs_before(self, at: Int) -> Signs {
+  if at == 0 { return :no_parts }
+  if not @is_negative { return :positive }
+  if at == 1 { :minus_on_first } else if @style == :clock { :minus_on_each } else { :minus_for_all }
+}
+
+// Whether a reading has got through the items before this one.
+spec fn Listing.is_read_to(self, reading: Reading, at: Int) -> Bool {
+  0 <= at <= @terms.size
+    and are_read_from(reading.parts, @terms[..at], @is_negative)
+    and reading.signs == @signs_before(at)
+    and if reading.has_doubtful_minutes { not lacks_months(@terms) }
+}
+
+// Whether the reader would refuse a doubtful word for minutes among these terms.
+spec fn lacks_months(terms: [Term]) -> Bool {
+  (any term in terms { term.unit is :year | :week | :day })
+    and every term in terms { term.unit != :month }
+}
+
+proof fn listing_is_read_from(before: Reading, listing: Listing, at: Int, options: Options) {
+  require 0 <= at < listing.terms.size, are_ordered(listing.terms), listing.is_clear()
+  require before.rest == listing.item(at) + listing.from(at + 1), listing.is_read_to(before, at)
+  decreases listing.terms.size - at
+
+  claim grammar.worded(before, listing.words, options) is some(end)
+    and are_read_from(end.parts, listing.terms, listing.is_negative)
+
+  spec later = listing.from(at + 1)
+  if at + 1 < listing.terms.size { next_item_is_found(listing, at + 1, listing.from(at + 2)) }
+  item_is_read(before, listing, at, later, options)
+  if grammar.worded_part(before, listing.words, options) is some(next) {
+    if at + 1 < listing.terms.size {
+      spec rest = listing.item(at + 1) + listing.from(at + 2)
+      prove later == listing.gap(at + 1) + rest
+      prove grammar.after_separator(next.rest, listing.words) == rest
+        and not tokens.is_blank(next.rest)
+      prove grammar.worded(before, listing.words, options)
+        == grammar.worded(next.at(rest), listing.words, options)
+      listing_is_read_from(next.at(rest), listing, at + 1, options)
+    } else {
+      prove listing.terms[..at + 1] == listing.terms
+      prove not grammar.could_have_months(next)
+    }
+  }
+}
+
+// ## Between items
+
+spec fn starts_with_number(text: [u8]) -> Bool {
+  text.size > 0
+    and (text[0] is '0'..='9' or (text[0] == '-' and text.size > 1 and text[1] is '0'..='9'))
+}
+
+spec fn can_follow_word(text: [u8]) -> Bool { text.size == 0 or text[0] is '0'..='9' | ' ' | ',' }
+
+proof fn item_starts_with_number(listing: Listing, at: Int, later: [u8]) {
+  require 0 <= at < listing.terms.size
+
+  claim starts_with_number(listing.item(at) + later)
+  claim listing.has_minus(at) or (listing.item(at) + later)[0] is '0'..='9'
+
+  numeral_is_exact(listing.terms[at], 1)
+}
+
+proof fn number_is_not_iso(text: [u8]) {
+  require starts_with_number(text)
+
+  claim tokens.after_spaces(text) == text and not grammar.is_iso(text)
+}
+
+proof fn next_item_is_found(listing: Listing, at: Int, later: [u8]) {
+  require 0 < at < listing.terms.size
+
+  spec rest = listing.item(at) + later
+  spec text = listing.gap(at) + rest
+
+  claim grammar.after_separator(text, listing.words) == rest
+  claim can_follow_word(text) and not tokens.is_blank(text)
+
+  item_starts_with_number(listing, at, later)
+  if listing.style == :worded
+      and at == listing.terms.size - 1
+      and listing.words.joiner is some(joiner) {
+    joiner_is_read(listing.words)
+    joiner_is_skipped(joiner, rest, listing.words)
+    prove text == [' '] + joiner + [' '] + rest
+  } else {
+    gap_is_skipped(listing.gap(at), rest, listing.words)
+  }
+}
+
+proof fn gap_is_skipped(gap: [u8], rest: [u8], words: Vocabulary) {
+  require gap == "" or gap == " " or gap == ", ", starts_with_number(rest)
+
+  claim grammar.after_separator(gap + rest, words) == rest and not tokens.is_blank(gap + rest)
+
+  prove tokens.after_spaces(rest) == rest and tokens.after_word(rest) == rest
+
+  space_is_skipped(rest)
+  if gap == ", " { prove (gap + rest)[1..] == [' '] + rest }
+}
+
+proof fn joiner_is_skipped(joiner: Str, rest: [u8], words: Vocabulary) {
+  require words.reads(joiner, :joiner), starts_with_number(rest)
+
+  spec text = [' '] + joiner + [' '] + rest
+
+  claim grammar.after_separator(text, words) == rest and not tokens.is_blank(text)
+
+  spec later = [' '] + rest
+  prove text == [' '] + (joiner + later)
+  space_is_skipped(joiner + later)
+  tokens.word_stands_apart(joiner, later)
+  tokens.word_is_read(joiner, later)
+  prove grammar.meaning(joiner, words) == :joiner
+  space_is_skipped(rest)
+  prove tokens.after_spaces(rest) == rest
+}
+
+proof fn space_is_skipped(text: [u8]) {
+  claim tokens.after_spaces([' '] + text) == tokens.after_spaces(text)
+}
+
+// ## One item
+
+proof fn item_is_read(before: Reading, listing: Listing, at: Int, later: [u8], options: Options) {
+  require 0 <= at < listing.terms.size, are_ordered(listing.terms), listing.is_clear()
+  require before.rest == listing.item(at) + later,
+    can_follow_word(later),
+    listing.is_read_to(before, at)
+
+  claim grammar.worded_part(before, listing.words, options) is some(next)
+    and next.rest == later
+    and listing.is_read_to(next, at + 1)
+
+  spec term = listing.terms[at]
+  spec word = listing.word(at)
+  spec named = space(listing.style == :worded) + word + later
+  word_has_its_meaning(listing, at)
+  numeral_is_exact(term, 1)
+  unit_word_is_read(before.at(named), listing.style == :worded, word, later, listing.words)
+  prove before.rest == minus(listing.has_minus(at)) + term.numeral(1).written() + named
+  number_is_read(listing.has_minus(at), term.numeral(1), named)
+  prove after_part(before.signs, tokens.first_sign(before.rest)) == listing.signs_before(at + 1)
+  doubt_is_harmless(before.parts, listing, at)
+  if grammar.unit_word(before.at(named), listing.words) is some((_, after)) {
+    spec next = Reading { ..after, signs: listing.signs_before(at + 1) }.with_part(
+      term.numeral(1),
+      term.unit,
+      options,
+    )
+    prove grammar.worded_part(before, listing.words, options) == next
+    prove are_read_from(next.parts, listing.terms[..at + 1], listing.is_negative)
+  }
+}
+
+proof fn word_has_its_meaning(listing: Listing, at: Int) {
+  require 0 <= at < listing.terms.size, listing.words.has(listing.terms[at].unit)
+
+  claim tokens.is_word(listing.word(at))
+  claim grammar.meaning(listing.word(at), listing.words) == :unit(listing.terms[at].unit)
+  claim if grammar.could_mean_months(listing.word(at), listing.words) {
+    listing.terms[at].unit == :minute
+  }
+}
+
+proof fn number_is_read(has_minus: Bool, numeral: Numeral, later: [u8]) {
+  require numeral.is_plain(), later.size > 0, later[0] is not '0'..='9' | '.'
+
+  spec text = minus(has_minus) + numeral.written() + later
+  spec unsigned = tokens.after_spaces(tokens.after_sign(text))
+
+  claim tokens.first_sign(text) == if has_minus { :minus } else { :bare }
+  claim tokens.first_numeral(unsigned, ".") == (numeral, later)
+  claim not tokens.starts_with_byte(unsigned, '.')
+
+  prove (numeral.written() + later)[0] is '0'..='9'
+  prove tokens.after_sign(text) == numeral.written() + later
+  prove unsigned == numeral.written() + later
+  tokens.numeral_is_read(numeral, later, ".")
+}
+
+proof fn unit_word_is_read(
+  before: Reading,
+  has_space: Bool,
+  word: [u8],
+  later: [u8],
+  words: Vocabulary,
+) {
+  require before.rest == space(has_space) + word + later,
+    tokens.is_word(word),
+    can_follow_word(later)
+
+  claim before.rest.size > 0 and before.rest[0] is not '0'..='9' | '.' | ',' | ':'
+  claim tokens.after_spaces(before.rest) == word + later
+  claim tokens.first_word(word + later) == word and tokens.after_word(word + later) == later
+
+  tokens.word_stands_apart(word, later)
+  tokens.word_is_read(word, later)
+  space_is_skipped(word + later)
+  if has_space { prove before.rest == [' '] + (word + later) }
+}
+
+// If no weeks, days or hours come before a doubtful word for minutes, then either nothing does, or
+// months do.
+proof fn doubt_is_harmless(parts: [Part], listing: Listing, at: Int) {
+  require 0 <= at < listing.terms.size, are_ordered(listing.terms), listing.is_clear()
+  require are_read_from(parts, listing.terms[..at], listing.is_negative)
+
+  claim if grammar.could_mean_months(listing.word(at), listing.words)
+      and lacks_months(listing.terms) {
+    has_unit(parts, :week) or has_unit(parts, :day) or has_unit(parts, :hour)
+  }
+
+  word_has_its_meaning(listing, at)
+  if grammar.could_mean_months(listing.word(at), listing.words) and lacks_months(listing.terms) {
+    prove at > 0 and listing.terms[0].unit is :year | :week | :day
+    prove parts[at - 1].unit is :week | :day | :hour
+  }
+}
