@@ -1,6 +1,6 @@
 // How each style lays out a span's terms, for claims to use. None of this is compiled.
 
-part proofs/iso, proofs/worded
+part proofs/clock, proofs/iso, proofs/worded
 
 import ./grammar { Reading }
 import ./parts { Numeral, Part, has_unit, is_duration, is_total_of }
@@ -8,7 +8,9 @@ import ./printer { Style }
 import ./reader { Options }
 import ./signs { Sign, Signs, after_part }
 import ./span { Span, Unit }
-import ./terms { Term, are_ordered, are_read_from, describe, numeral_is_exact, terms_add_up }
+import ./terms {
+  Term, are_ordered, are_read_from, describe, numeral_is_exact, two_digits, terms_add_up,
+}
 import ./tokens
 import ./vocabulary { Meaning, Vocabulary, joiner_is_read }
 
@@ -76,6 +78,35 @@ pub spec fn Listing.is_clear(self) -> Bool {
     and not (@terms.size > 1
       and @terms[0].unit == :year
       and grammar.could_mean_months(@word(1), @words))
+}
+
+// ## A clock
+
+// What follows the months and days. There's no clock if there are no terms for the time.
+pub spec fn Listing.ending(self, time: [Term]) -> List<u8> {
+  if time.size == 0 { [] } else { space(@terms.size > 0) + in_clock(time, @is_negative) }
+}
+
+spec fn in_clock(time: [Term], is_negative: Bool) -> List<u8> {
+  [hours, minutes, seconds] = time else return []
+  minus(is_negative) + hours.numeral(1).written() + field(minutes) + field(seconds)
+}
+
+spec fn field(term: Term) -> List<u8> { [':'] + term.numeral(2).written() }
+
+spec fn Listing.can_end_with(self, time: [Term]) -> Bool {
+  time.size == 0 or (@style == :clock and is_clock(time))
+}
+
+spec fn is_clock(time: [Term]) -> Bool {
+  time is [hours, minutes, seconds]
+    and hours.unit == :hour
+    and minutes.unit == :minute
+    and seconds.unit == :second
+    and hours.billionths == 0
+    and minutes.billionths == 0
+    and minutes.whole < 60
+    and seconds.whole < 60
 }
 
 // ## ISO 8601

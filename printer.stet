@@ -9,6 +9,8 @@ import ./vocabulary { Vocabulary }
 pub type Style = compact | worded | clock | iso
 
 pub fn print(span: Span, style: Style, words: Vocabulary) -> Text {
+  claim layout.spells(result, span, words)
+
   match style {
     :compact | :worded => in_words(span, style, words)
     :clock => clock(span, words)
@@ -22,10 +24,8 @@ fn in_words(span: Span, style: Style, words: Vocabulary) -> Text {
   claim layout.spells(result, span, words)
 
   terms = terms_in(span, style, words)
-  proof layout.listing_spells(
-    Listing { terms, is_negative: span.is_negative(), style, words },
-    span,
-  )
+  spec listing = Listing { terms, is_negative: span.is_negative(), style, words }
+  proof layout.listing_spells(listing, [], span)
   listed(terms, span, style, words)
 }
 
@@ -62,19 +62,31 @@ fn gap(style: Style, is_last: Bool, words: Vocabulary) -> Text {
   }
 }
 
-// The clock always has three fields. It needs a sign of its own, so every part gets one.
+// The clock always has three fields.
 fn clock(span: Span, words: Vocabulary) -> Text {
-  var parts = List<Text>()
-  for term in terms_in(span, :clock, words) {
-    if term.unit.count != :nanoseconds { parts.push(with_word(term, :clock, words)) }
+  claim layout.spells(result, span, words)
+
+  months = split_without_zeros(span, :months, words.units_of(:months))
+  days = split_without_zeros(span, :days, words.units_of(:days))
+  spec calendar = (months, days)
+  terms = months + days
+  spec listing = Listing { terms, is_negative: span.is_negative(), style: :clock, words }
+  proof layout.calendar_is_clear(listing)
+  var text = listed(terms, span, :clock, words)
+  if span.nanoseconds == 0 and not terms.is_empty() {
+    proof splits_describe(calendar.0, calendar.1, [], span)
+    proof layout.listing_spells(listing, [], span)
+    return text
   }
 
-  if span.nanoseconds != 0 or parts.is_empty() {
-    [hours, minutes, seconds] = split(span, :nanoseconds, [:hour, :minute, :second]) else never
-    parts.push("{hours.number()}:{minutes.number(2)}:{seconds.number(2)}")
-  }
-
-  parts.map(part => sign(span) + part).join(" ")
+  time = split(span, :nanoseconds, [:hour, :minute, :second])
+  [hours, minutes, seconds] = time else never
+  if not terms.is_empty() { text += " " }
+  text += "{sign(span)}{hours.number()}:{minutes.number(2)}:{seconds.number(2)}"
+  proof splits_describe(calendar.0, calendar.1, time, span)
+  prove text == listing.from(0) + listing.ending(time)
+  proof layout.listing_spells(listing, time, span)
+  text
 }
 
 fn iso(span: Span) -> Text {
@@ -144,8 +156,7 @@ fn word_for(term: Term, style: Style, words: Vocabulary) -> Str {
 fn terms_in(span: Span, style: Style, words: Vocabulary) -> List<Term> {
   claim every term in result { words.has(term.unit) }
   claim result.size > 0 and describe(result, span)
-  claim style == :clock
-    or Listing { terms: result, is_negative: span.is_negative(), style, words }.is_clear()
+  claim Listing { terms: result, is_negative: span.is_negative(), style, words }.is_clear()
 
   if span == Span.zero() { return [Term.zero(:second)] }
   months = split_without_zeros(span, :months, words.units_of(:months))
@@ -155,8 +166,7 @@ fn terms_in(span: Span, style: Style, words: Vocabulary) -> List<Term> {
   var terms = months + days + time
 
   // The reader refuses 1y6m, so a year and six minutes is 1y0d6m.
-  if style != :clock
-      and terms is [first, next, ..]
+  if terms is [first, next, ..]
       and first.unit == :year
       and words.could_mean_months(word_for(next, style, words)) {
     prove next.unit == :minute
@@ -165,7 +175,7 @@ fn terms_in(span: Span, style: Style, words: Vocabulary) -> List<Term> {
 
   // These steps keep the proof quick.
   spec listing = Listing { terms, is_negative: span.is_negative(), style, words }
-  prove if style != :clock and terms.size > 1 and terms[0].unit == :year {
+  prove if terms.size > 1 and terms[0].unit == :year {
     not grammar.could_mean_months(listing.word(1), words)
   } by {
     prove listing.word(1) == word_for(terms[1], style, words)

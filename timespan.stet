@@ -6,6 +6,7 @@ pub module
 must not panic
 
 import ./grammar
+import ./layout
 import ./parts { is_duration, is_total_of }
 import ./printer
 import ./problem
@@ -52,6 +53,7 @@ pub type Style = printer.Style
 // Writes a span so that `parse`, given the same table, returns it unchanged.
 pub fn print(duration: Span, style: Style, words: Vocabulary) -> Text {
   claim terminates
+  claim layout.spells(result, duration, words)
 
   printer.print(duration, style, words)
 }

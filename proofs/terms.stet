@@ -4,7 +4,7 @@ part of terms
 pub proof fn numeral_is_exact(term: Term, width: Int) {
   spec numeral = term.numeral(width)
 
-  claim numeral.is_plain()
+  claim numeral.is_plain() and (term.billionths != 0 or numeral.fraction.size == 0)
   claim numeral.without_point() * billion
     == (term.whole * billion + term.billionths) * numeral.scale()
 
@@ -130,4 +130,10 @@ proof fn term_adds_up(part: Part, term: Term, is_negative: Bool, count: Count) {
   spec magnitude = if part.is_split { amount * 86_400_000_000_000 } else { amount }
   prove part.scaled() == magnitude * part.numeral.scale()
   prove part.magnitude() == magnitude
+}
+
+pub proof fn two_digits(term: Term) {
+  require term.whole < 60
+
+  claim term.numeral(2).whole.size == 2 and term.numeral(2).whole[0] <= '5'
 }

@@ -2,23 +2,34 @@
 
 part of layout
 
-pub proof fn listing_spells(listing: Listing, span: Span) {
-  require listing.terms.size > 0, describe(listing.terms, span), listing.is_clear()
-  require listing.is_negative == span.is_negative()
+pub proof fn listing_spells(listing: Listing, time: [Term], span: Span) {
+  require listing.terms.size + time.size > 0, describe(listing.terms + time, span)
+  require listing.is_clear(), listing.can_end_with(time), listing.is_negative == span.is_negative()
 
-  spec text = listing.from(0)
+  spec text = listing.from(0) + listing.ending(time)
   spec words = listing.words
 
   claim spells(text, span, words)
 
   spec start = grammar.first_reading(text)
-  prove text == listing.item(0) + listing.from(1)
-  item_starts_with_number(listing, 0, listing.from(1))
+  prove are_ordered(listing.terms)
+  if listing.terms.size > 0 {
+    prove text == listing.item(0) + (listing.from(1) + listing.ending(time))
+    item_starts_with_number(listing, 0, listing.from(1) + listing.ending(time))
+  } else {
+    clock_starts_with_number(time, listing.is_negative)
+  }
+
   number_is_not_iso(text)
   prove every options: Options { spells_with(text, span, words, options) } by {
-    listing_is_read_from(start, listing, 0, options)
+    if listing.terms.size > 0 {
+      listing_is_read_from(start, listing, 0, time, options)
+    } else {
+      clock_ends_listing(start, listing, time, options)
+    }
+
     if grammar.worded(start, words, options) is some(end) {
-      terms_add_up(end.parts, listing.terms, span)
+      terms_add_up(end.parts, listing.terms + time, span)
     }
   }
 }
@@ -44,29 +55,53 @@ spec fn lacks_months(terms: [Term]) -> Bool {
     and every term in terms { term.unit != :month }
 }
 
-proof fn listing_is_read_from(before: Reading, listing: Listing, at: Int, options: Options) {
+proof fn listing_is_read_from(
+  before: Reading,
+  listing: Listing,
+  at: Int,
+  time: [Term],
+  options: Options,
+) {
   require 0 <= at < listing.terms.size, are_ordered(listing.terms), listing.is_clear()
-  require before.rest == listing.item(at) + listing.from(at + 1), listing.is_read_to(before, at)
+  require listing.can_end_with(time), listing.is_read_to(before, at)
+  require before.rest == listing.item(at) + (listing.from(at + 1) + listing.ending(time))
   decreases listing.terms.size - at
 
-  claim grammar.worded(before, listing.words, options) is some(end)
-    and are_read_from(end.parts, listing.terms, listing.is_negative)
+  spec words = listing.words
 
-  spec later = listing.from(at + 1)
-  if at + 1 < listing.terms.size { next_item_is_found(listing, at + 1, listing.from(at + 2)) }
+  claim grammar.worded(before, words, options) is some(end)
+    and are_read_from(end.parts, listing.terms + time, listing.is_negative)
+
+  spec later = listing.from(at + 1) + listing.ending(time)
+  spec is_last = at + 1 == listing.terms.size
+  spec rest = if is_last {
+    in_clock(time, listing.is_negative)
+  } else {
+    listing.item(at + 1) + (listing.from(at + 2) + listing.ending(time))
+  }
+
+  if not is_last {
+    prove later == listing.gap(at + 1) + rest
+    next_item_is_found(listing, at + 1, listing.from(at + 2) + listing.ending(time))
+  } else if time.size > 0 {
+    prove later == " " + rest
+    clock_starts_with_number(time, listing.is_negative)
+    gap_is_skipped(" ", rest, words)
+  }
+
   item_is_read(before, listing, at, later, options)
-  if grammar.worded_part(before, listing.words, options) is some(next) {
-    if at + 1 < listing.terms.size {
-      spec rest = listing.item(at + 1) + listing.from(at + 2)
-      prove later == listing.gap(at + 1) + rest
-      prove grammar.after_separator(next.rest, listing.words) == rest
-        and not tokens.is_blank(next.rest)
-      prove grammar.worded(before, listing.words, options)
-        == grammar.worded(next.at(rest), listing.words, options)
-      listing_is_read_from(next.at(rest), listing, at + 1, options)
-    } else {
-      prove listing.terms[..at + 1] == listing.terms
+  if grammar.worded_part(before, words, options) is some(next) {
+    if is_last and time.size == 0 {
+      prove listing.terms[..at + 1] == listing.terms + time
       prove not grammar.could_have_months(next)
+    } else {
+      prove grammar.after_separator(next.rest, words) == rest and not tokens.is_blank(next.rest)
+      prove grammar.worded(before, words, options) == grammar.worded(next.at(rest), words, options)
+      if is_last {
+        clock_ends_listing(next.at(rest), listing, time, options)
+      } else {
+        listing_is_read_from(next.at(rest), listing, at + 1, time, options)
+      }
     }
   }
 }
