@@ -184,13 +184,17 @@ pub spec fn is_iso(text: [u8]) -> Bool { tokens.starts_with_letter(tokens.after_
 
 pub spec fn iso(before: Reading, options: Options) -> Reading? {
   if not is_iso(before.rest) { return none }
-  signs: Signs = match tokens.first_sign(before.rest) {
+  signs = iso_signs(tokens.first_sign(before.rest))
+  iso_parts(Reading { ..before, rest: tokens.after_sign(before.rest)[1..], signs }, false, options)
+}
+
+// A sign before the P covers every part.
+pub spec fn iso_signs(sign: Sign) -> Signs {
+  match sign {
     :bare => :no_parts
     :plus => :positive
     :minus => :minus_for_all
   }
-
-  iso_parts(Reading { ..before, rest: tokens.after_sign(before.rest)[1..], signs }, false, options)
 }
 
 pub spec fn iso_parts(before: Reading, was_after_t: Bool, options: Options) -> Reading? {

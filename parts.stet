@@ -12,6 +12,7 @@ pub spec data Numeral { whole: List<u8>, fraction: List<u8> }
 // A number of some unit, such as 1.5 hours. If it's split, its unit is days or weeks, and what's
 // left after the whole days is a fraction of 24 hours.
 pub spec data Part { numeral: Numeral, unit: Unit, is_negative: Bool, is_split: Bool }
+  where not is_split or unit.count == :days
 
 pub spec fn numeral_of(number: Number) -> Numeral {
   Numeral { whole: number.whole, fraction: number.fraction }

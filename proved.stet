@@ -2,8 +2,9 @@
 
 import ./grammar
 import ./layout
-import ./parts { is_duration, is_total_of }
-import ./timespan { Options, Span, Style, Vocabulary }
+import ./proofs/marks
+import ./parts { Part, is_duration, is_total_of }
+import ./timespan { Count, Options, Span, Style, Unit, Vocabulary }
 
 // Whatever is printed reads back, in any style, with any table and with any options.
 pub fn read_back(span: Span, style: Style, words: Vocabulary, options: Options) -> Span {
@@ -14,5 +15,38 @@ pub fn read_back(span: Span, style: Style, words: Vocabulary, options: Options) 
   prove grammar.parts_in(text, words, options) is some(parts)
     and is_duration(parts)
     and is_total_of(span, parts)
+  timespan.parse(text, words, options)
+}
+
+// Months never turn into days or time, nothing turns into months, and whole days never turn into
+// time. `parse` returns the total of these amounts.
+pub proof fn counts_stay_apart(part: Part, count: Count) {
+  claim if count != part.unit.count and part.amount(count) != 0 {
+    part.is_split
+      and count == :nanoseconds
+      and part.numeral.fraction.size > 0
+      and -24 * Unit.hour.size < part.amount(count) < 24 * Unit.hour.size
+  }
+}
+
+// ## Harms
+// These look only at a text's bytes, so they'd catch a mistake that the grammar and the reader
+// share.
+
+// Nothing that's written around a bare 1:30 gets it read, unless the caller says how it starts.
+pub fn read_bare_clock(text: Str, words: Vocabulary, splits_days: Bool) -> Span {
+  claim if text.bytes.count_of(':') == 1 { fails }
+
+  proof marks.colons_come_in_pairs(text, words, Options { splits_days })
+  timespan.parse(text, words, Options { splits_days })
+}
+
+// A minus is never dropped, wherever it's written.
+pub fn read_with_minus(text: Str, words: Vocabulary, options: Options) -> Span {
+  claim if succeeds and text.bytes.count_of('-') > 0 {
+    every count: Count { result.get(count) <= 0 }
+  }
+
+  proof marks.minus_is_kept(text, words, options)
   timespan.parse(text, words, options)
 }
