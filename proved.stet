@@ -1,10 +1,14 @@
 // The rules that users rely on, proved of the real `parse` and `print`. Nothing imports this file.
 
-import ./grammar
+part proofs/marks
+
+import ./grammar { Reading }
 import ./layout
-import ./proofs/marks
-import ./parts { Part, is_duration, is_total_of }
+import ./parts { Numeral, Part, have_sign, is_duration, is_total_of, total, totals_have_the_sign }
+import ./signs { Sign }
 import ./timespan { Count, Options, Span, Style, Unit, Vocabulary }
+import ./tokens
+import ./vocabulary
 
 // Whatever is printed reads back, in any style, with any table and with any options.
 pub fn read_back(span: Span, style: Style, words: Vocabulary, options: Options) -> Span {
@@ -37,7 +41,7 @@ pub proof fn counts_stay_apart(part: Part, count: Count) {
 pub fn read_bare_clock(text: Str, words: Vocabulary, splits_days: Bool) -> Span {
   claim if text.bytes.count_of(':') == 1 { fails }
 
-  proof marks.colons_come_in_pairs(text, words, Options { splits_days })
+  proof colons_come_in_pairs(text, words, Options { splits_days })
   timespan.parse(text, words, Options { splits_days })
 }
 
@@ -47,6 +51,6 @@ pub fn read_with_minus(text: Str, words: Vocabulary, options: Options) -> Span {
     every count: Count { result.get(count) <= 0 }
   }
 
-  proof marks.minus_is_kept(text, words, options)
+  proof minus_is_kept(text, words, options)
   timespan.parse(text, words, options)
 }

@@ -1,14 +1,8 @@
 // Follows the colons and the minus signs of a text through the grammar.
 
-import ../grammar { Reading }
-import ../parts { Numeral, have_sign, total, totals_have_the_sign }
-import ../reader { Options }
-import ../signs { Sign }
-import ../span { Count }
-import ../tokens
-import ../vocabulary { Vocabulary }
+part of proved
 
-pub proof fn colons_come_in_pairs(text: [u8], words: Vocabulary, options: Options) {
+proof fn colons_come_in_pairs(text: [u8], words: Vocabulary, options: Options) {
   require options.clock_start is none
 
   claim grammar.parts_in(text, words, options) is none or text.count_of(':') % 2 == 0
@@ -16,7 +10,7 @@ pub proof fn colons_come_in_pairs(text: [u8], words: Vocabulary, options: Option
   in_text(text, words, options)
 }
 
-pub proof fn minus_is_kept(text: [u8], words: Vocabulary, options: Options) {
+proof fn minus_is_kept(text: [u8], words: Vocabulary, options: Options) {
   claim if text.count_of('-') > 0 and grammar.parts_in(text, words, options) is some(found) {
     every count: Count { total(found, count) <= 0 }
   }
