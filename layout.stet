@@ -6,13 +6,13 @@ import ./grammar { Reading }
 import ./parts { Numeral, Part, has_unit, is_duration, is_total_of }
 import ./printer { Style }
 import ./reader { Options }
-import ./signs { Sign, Signs, after_part }
+import ./signs { Signs, after_part }
 import ./span { Span, Unit }
 import ./terms {
-  Term, are_ordered, are_read_from, describe, numeral_is_exact, two_digits, terms_add_up,
+  Term, are_ordered, are_read_from, describe, numeral_is_exact, terms_add_up, two_digits,
 }
 import ./tokens
-import ./vocabulary { Meaning, Vocabulary, joiner_is_read }
+import ./vocabulary { Vocabulary }
 
 // Whether a text spells parts that make up this span, whatever options it's read with.
 pub spec fn spells(text: [u8], span: Span, words: Vocabulary) -> Bool {

@@ -83,8 +83,9 @@ fn clock(span: Span, words: Vocabulary) -> Text {
   [hours, minutes, seconds] = time else never
   if not terms.is_empty() { text += " " }
   text += "{sign(span)}{hours.number()}:{minutes.number(2)}:{seconds.number(2)}"
+
+  // The months, the days and the clock's fields make up the span, so the text spells it.
   proof splits_describe(calendar.0, calendar.1, time, span)
-  prove text == listing.from(0) + listing.ending(time)
   proof layout.listing_spells(listing, time, span)
   text
 }
@@ -169,7 +170,6 @@ fn terms_in(span: Span, style: Style, words: Vocabulary) -> List<Term> {
   if terms is [first, next, ..]
       and first.unit == :year
       and words.could_mean_months(word_for(next, style, words)) {
-    prove next.unit == :minute
     terms.insert(1, Term.zero(:day))
   }
 
@@ -179,7 +179,6 @@ fn terms_in(span: Span, style: Style, words: Vocabulary) -> List<Term> {
     not grammar.could_mean_months(listing.word(1), words)
   } by {
     prove listing.word(1) == word_for(terms[1], style, words)
-    prove not words.could_mean_months(word_for(terms[1], style, words))
   }
 
   terms

@@ -3,8 +3,7 @@
 part proofs/marks
 
 import ./grammar { Reading }
-import ./layout
-import ./parts { Numeral, Part, have_sign, is_duration, is_total_of, total, totals_have_the_sign }
+import ./parts { Numeral, Part, have_sign, total }
 import ./signs { Sign }
 import ./timespan { Count, Options, Span, Style, Unit, Vocabulary }
 import ./tokens
@@ -15,10 +14,6 @@ pub fn read_back(span: Span, style: Style, words: Vocabulary, options: Options) 
   claim succeeds and result == span
 
   text = timespan.print(span, style, words)
-  prove layout.spells_with(text, span, words, options)
-  prove grammar.parts_in(text, words, options) is some(parts)
-    and is_duration(parts)
-    and is_total_of(span, parts)
   timespan.parse(text, words, options)
 }
 

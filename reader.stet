@@ -208,6 +208,7 @@ proof fn stays_sound(next: Reading?, end: Reading?) {
 
   claim if is_sound(end) { is_sound(next) }
 
+  // This is why the reader may stop at the first fault.
   if is_sound(end) and next is some(first) and end is some(last) {
     parts.first_parts_are_a_duration(first.parts, last.parts)
   }

@@ -52,7 +52,6 @@ pub fn split(span: Span, count: Count, units: [Unit]) -> List<Term> {
     terms.push(Term { unit, whole, billionths })
   }
 
-  proof ordered_by_neighbors(terms)
   terms
 }
 

@@ -92,12 +92,7 @@ pub proof fn word_chars_make_a_word(text: [u8]) {
 
   claim after_word(text).size == 0
 
-  if text.size > 0 {
-    utf8_rest(text)
-    prove utf8_chars(text)[0] == utf8_point(text, 0)
-    prove utf8_chars(text)[1..] == utf8_chars(after_char(text))
-    word_chars_make_a_word(after_char(text))
-  }
+  if text.size > 0 { word_chars_make_a_word(after_char(text)) }
 }
 
 pub proof fn numeral_is_read(numeral: Numeral, later: [u8], points: AsciiSet) {
@@ -106,14 +101,11 @@ pub proof fn numeral_is_read(numeral: Numeral, later: [u8], points: AsciiSet) {
 
   claim first_numeral(numeral.written() + later, points) == (numeral, later)
 
-  if numeral.fraction.size == 0 {
-    digits_are_read(numeral.whole, later)
-  } else {
+  if numeral.fraction.size > 0 {
     spec rest = ['.'] + numeral.fraction + later
     prove numeral.written() + later == numeral.whole + rest
     digits_are_read(numeral.whole, rest)
     digits_are_read(numeral.fraction, later)
-    prove rest[1..] == numeral.fraction + later
   }
 }
 
@@ -132,10 +124,7 @@ pub proof fn word_is_read(word: [u8], later: [u8]) {
 
   claim after_word(word + later) == later and first_word(word + later) == word
 
-  if word.size > 0 {
-    first_char_stays(word, later)
-    word_is_read(after_char(word), later)
-  }
+  if word.size > 0 { word_is_read(after_char(word), later) }
 }
 
 // Nothing else in a duration can start as a word does.
@@ -144,13 +133,4 @@ pub proof fn word_stands_apart(word: [u8], later: [u8]) {
 
   claim after_spaces(word + later) == word + later
   claim word[0] is not '0'..='9' | '.' | ',' | ':'
-
-  first_char_stays(word, later)
-}
-
-proof fn first_char_stays(text: [u8], later: [u8]) {
-  require first_char(text) is not none
-
-  claim first_char(text + later) == first_char(text)
-  claim after_char(text + later) == after_char(text) + later
 }

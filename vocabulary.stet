@@ -91,12 +91,7 @@ fn define_all(edit meanings: Map<Text, Meaning>, words: [Text], meaning: Meaning
     every word in words { defines(meanings, word, meaning) }
   }
 
-  for at, word in words {
-    invariant keeps(meanings, old meanings)
-    invariant every done in words[..at] { defines(meanings, done, meaning) }
-
-    define(edit meanings, word, meaning)
-  }
+  for word in words { define(edit meanings, word, meaning) }
 }
 
 fn define(edit meanings: Map<Text, Meaning>, word: Str, meaning: Meaning) fails VocabularyError {
@@ -119,10 +114,6 @@ internal spec fn Vocabulary.reads(self, word: Str, meaning: Meaning) -> Bool {
 internal fn Vocabulary.could_mean_months(self, word: Str) -> Bool {
   @meaning(word) == :unit(:minute)
     and unicode.name_key(@row(:month).singular).starts_with(unicode.name_key(word))
-}
-
-internal proof fn joiner_is_read(words: Vocabulary) {
-  claim if words.joiner is some(word) { words.reads(word, :joiner) }
 }
 
 internal fn Vocabulary.has(self, unit: Unit) -> Bool { @rows.has(unit) }

@@ -9,16 +9,12 @@ pub proof fn calendar_is_clear(listing: Listing) {
   }
 
   claim listing.is_clear()
-
-  if listing.terms.size > 1 { word_has_its_meaning(listing, 1) }
 }
 
 proof fn clock_starts_with_number(time: [Term], is_negative: Bool) {
   require is_clock(time)
 
   claim starts_with_number(in_clock(time, is_negative))
-
-  numeral_is_exact(time[0], 1)
 }
 
 proof fn clock_ends_listing(before: Reading, listing: Listing, time: [Term], options: Options) {
@@ -32,18 +28,13 @@ proof fn clock_ends_listing(before: Reading, listing: Listing, time: [Term], opt
 
   spec fields = [time[0].numeral(1), time[1].numeral(2), time[2].numeral(2)]
   spec later = field(time[1]) + field(time[2])
-  spec sign = if is_negative { Sign.minus } else { Sign.bare }
   spec signs = listing.signs_before(listing.terms.size + 1)
   spec added = grammar.clock_parts(fields, true, is_negative)
   spec next = Reading { ..before, rest: [], signs, parts: before.parts + added }
 
   numeral_is_exact(time[0], 1)
-  prove before.rest == minus(is_negative) + fields[0].written() + later
   number_is_read(is_negative, fields[0], later)
   fields_are_read(time)
-  prove after_part(before.signs, sign) == signs and signs.is_negative == is_negative
-  prove grammar.clock(before.at(later), sign, fields[0], options) == next
-  prove grammar.worded_part(before, listing.words, options) == next
   prove are_read_from(added, time, is_negative)
   prove are_read_from(next.parts, listing.terms + time, is_negative)
   prove not grammar.could_have_months(next)
@@ -59,8 +50,7 @@ proof fn fields_are_read(time: [Term]) {
   claim grammar.clock_fields([hours], field(time[1]) + field(time[2]))
     == ([hours, minutes, seconds], [])
 
-  numeral_is_exact(time[0], 1)
-  numeral_is_exact(time[1], 2)
+  // The minutes are read, and then the seconds.
   field_is_read([hours], time[1], field(time[2]))
   field_is_read([hours, minutes], time[2], [])
 }
@@ -72,8 +62,6 @@ proof fn field_is_read(fields: [Numeral], term: Term, later: [u8]) {
   claim grammar.clock_fields(fields, field(term) + later)
     == grammar.clock_fields(fields + [term.numeral(2)], later)
 
-  numeral_is_exact(term, 2)
   two_digits(term)
-  prove (field(term) + later)[1..] == term.numeral(2).written() + later
   tokens.numeral_is_read(term.numeral(2), later, ".")
 }

@@ -18,10 +18,7 @@ pub proof fn iso_spells(terms: [Term], span: Span, words: Vocabulary) {
   }
 
   prove tokens.after_spaces(text) == text
-  prove tokens.after_sign(text) == ['P'] + start.rest
   prove every options: Options { spells_with(text, span, words, options) } by {
-    prove grammar.iso(grammar.first_reading(text), options)
-      == grammar.iso_parts(start, false, options)
     iso_is_read_from(start, terms, 0, is_negative, options)
     if grammar.iso_parts(start, false, options) is some(end) {
       terms_add_up(end.parts, terms, span)
@@ -60,9 +57,7 @@ proof fn iso_is_read_from(
 
   spec next = signed.with_part(term.numeral(1), term.unit, options)
 
-  numeral_is_exact(term, 1)
   iso_part_is_read(marked, term.numeral(1), term.unit, later, options)
-  prove grammar.iso_part(marked, is_time(terms, at), options) == next
   prove if is_time(terms, at - 1) { is_time(terms, at) }
   prove before.rest
     == if is_time(terms, at) and not is_time(terms, at - 1) {
@@ -72,14 +67,7 @@ proof fn iso_is_read_from(
     }
 
   prove '0' <= marked.rest[0] <= '9'
-  prove grammar.iso_parts(before, is_time(terms, at - 1), options)
-    == if tokens.is_blank(later) {
-      some(next)
-    } else {
-      grammar.iso_parts(next, is_time(terms, at), options)
-    }
 
-  prove are_read_from(next.parts, terms[..at + 1], is_negative)
   if at + 1 < terms.size {
     numeral_is_exact(terms[at + 1], 1)
     prove later.size > 0 and (later[0] == 'T' or '0' <= later[0] <= '9')
@@ -106,6 +94,4 @@ proof fn iso_part_is_read(
     == Reading { ..before, rest: later, signs }.with_part(numeral, unit, options)
 
   tokens.numeral_is_read(numeral, [iso_letter(unit)] + later, ascii_set(".,"))
-  prove tokens.first_sign(before.rest) == :bare
-  prove grammar.lettered_unit(iso_letter(unit), unit.count == :nanoseconds) == unit
 }

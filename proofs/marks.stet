@@ -16,9 +16,6 @@ proof fn minus_is_kept(text: [u8], words: Vocabulary, options: Options) {
   }
 
   in_text(text, words, options)
-  if text.count_of('-') > 0 and grammar.parts_in(text, words, options) is some(found) {
-    totals_have_the_sign(found, true)
-  }
 }
 
 spec fn same_marks(text: [u8], rest: [u8]) -> Bool {
@@ -135,10 +132,8 @@ proof fn in_iso(before: Reading, options: Options) {
     leads_to(before, end, options) and tokens.is_blank(end.rest)
   }
 
-  in_sign(before.rest)
   if grammar.is_iso(before.rest) {
     spec rest = tokens.after_sign(before.rest)[1..]
-    prove same_marks(tokens.after_sign(before.rest), rest)
     in_iso_parts(
       Reading { ..before, rest, signs: grammar.iso_signs(tokens.first_sign(before.rest)) },
       false,
@@ -157,7 +152,6 @@ proof fn in_iso_parts(before: Reading, was_after_t: Bool, options: Options) {
 
   spec has_t = not was_after_t and tokens.starts_with_letter(before.rest, 't')
   spec marked = if has_t { before.at(before.rest[1..]) } else { before }
-  prove same_marks(before.rest, marked.rest)
   in_iso_part(marked, was_after_t or has_t, options)
   if grammar.iso_part(marked, was_after_t or has_t, options) is some(next)
       and not tokens.is_blank(next.rest) {
@@ -191,7 +185,6 @@ proof fn in_separator(text: [u8], words: Vocabulary) {
   in_spaces(text)
   if tokens.starts_with_byte(spaced, ',') { in_spaces(spaced[1..]) }
   in_word(rest)
-  in_spaces(rest)
   in_spaces(tokens.after_word(rest))
 }
 
@@ -216,7 +209,6 @@ proof fn in_spaces(text: [u8]) {
   claim same_marks(text, tokens.after_spaces(text))
 
   if tokens.first_char(text) is some(char) and char.is_space() {
-    unmarked(text, utf8_width(text[0]))
     in_spaces(tokens.after_char(text))
   }
 }
@@ -227,7 +219,6 @@ proof fn in_word(text: [u8]) {
   claim same_marks(text, tokens.after_word(text))
 
   if tokens.first_char(text) is some(char) and vocabulary.is_word_char(char) {
-    unmarked(text, utf8_width(text[0]))
     in_word(tokens.after_char(text))
   }
 }

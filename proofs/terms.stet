@@ -14,9 +14,8 @@ pub proof fn numeral_is_exact(term: Term, width: Int) {
     spec padded = zero_padded(term.billionths, 9)
     spec kept = numeral.fraction.size
     prove padded.size == 9
-    prove numeral.fraction == padded[..kept]
     trailing_zeros(padded, kept)
-    prove ten_to(kept) * ten_to(9 - kept) == billion by { cases kept }
+    prove ten_to(kept) * ten_to(9 - kept) == billion
   }
 }
 
@@ -38,12 +37,6 @@ proof fn trailing_zeros(digits: [u8], kept: Int) {
   if kept < digits.size { trailing_zeros(digits[..digits.size - 1], kept) }
 }
 
-proof fn ordered_by_neighbors(terms: [Term]) {
-  require every at in 1..terms.size { Int(terms[at - 1].unit) < Int(terms[at].unit) }
-
-  claim are_ordered(terms)
-}
-
 pub proof fn splits_describe(months: [Term], days: [Term], time: [Term], span: Span) {
   require is_split_of(months, span, :months), is_split_of(days, span, :days)
   require is_split_of(time, span, :nanoseconds)
@@ -53,6 +46,7 @@ pub proof fn splits_describe(months: [Term], days: [Term], time: [Term], span: S
   prove every count: Count {
     billionths_of(months + days + time, count) == max(span.get(count), -span.get(count)) * billion
   } by {
+    // Each of the three lists adds only to its own count.
     adds_to_one_count(months, :months, count)
     adds_to_one_count(days, :days, count)
     adds_to_one_count(time, :nanoseconds, count)
@@ -90,12 +84,6 @@ pub proof fn terms_add_up(parts: [Part], terms: [Term], span: Span) {
 
   prove every count: Count { total(parts, count) == span.get(count) } by {
     count_adds_up(parts, terms, span.is_negative(), count)
-  }
-
-  prove is_total_of(span, parts) by {
-    prove total(parts, :months) == span.get(:months)
-    prove total(parts, :days) == span.get(:days)
-    prove total(parts, :nanoseconds) == span.get(:nanoseconds)
   }
 }
 

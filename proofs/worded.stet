@@ -12,12 +12,8 @@ pub proof fn listing_spells(listing: Listing, time: [Term], span: Span) {
   claim spells(text, span, words)
 
   spec start = grammar.first_reading(text)
-  prove are_ordered(listing.terms)
   if listing.terms.size > 0 {
-    prove text == listing.item(0) + (listing.from(1) + listing.ending(time))
     item_starts_with_number(listing, 0, listing.from(1) + listing.ending(time))
-  } else {
-    clock_starts_with_number(time, listing.is_negative)
   }
 
   number_is_not_iso(text)
@@ -120,8 +116,6 @@ proof fn item_starts_with_number(listing: Listing, at: Int, later: [u8]) {
 
   claim starts_with_number(listing.item(at) + later)
   claim listing.has_minus(at) or (listing.item(at) + later)[0] is '0'..='9'
-
-  numeral_is_exact(listing.terms[at], 1)
 }
 
 proof fn number_is_not_iso(text: [u8]) {
@@ -139,13 +133,10 @@ proof fn next_item_is_found(listing: Listing, at: Int, later: [u8]) {
   claim grammar.after_separator(text, listing.words) == rest
   claim can_follow_word(text) and not tokens.is_blank(text)
 
-  item_starts_with_number(listing, at, later)
   if listing.style == :worded
       and at == listing.terms.size - 1
       and listing.words.joiner is some(joiner) {
-    joiner_is_read(listing.words)
     joiner_is_skipped(joiner, rest, listing.words)
-    prove text == [' '] + joiner + [' '] + rest
   } else {
     gap_is_skipped(listing.gap(at), rest, listing.words)
   }
@@ -155,11 +146,6 @@ proof fn gap_is_skipped(gap: [u8], rest: [u8], words: Vocabulary) {
   require gap == "" or gap == " " or gap == ", ", starts_with_number(rest)
 
   claim grammar.after_separator(gap + rest, words) == rest and not tokens.is_blank(gap + rest)
-
-  prove tokens.after_spaces(rest) == rest and tokens.after_word(rest) == rest
-
-  space_is_skipped(rest)
-  if gap == ", " { prove (gap + rest)[1..] == [' '] + rest }
 }
 
 proof fn joiner_is_skipped(joiner: Str, rest: [u8], words: Vocabulary) {
@@ -170,11 +156,8 @@ proof fn joiner_is_skipped(joiner: Str, rest: [u8], words: Vocabulary) {
   claim grammar.after_separator(text, words) == rest and not tokens.is_blank(text)
 
   spec later = [' '] + rest
-  prove text == [' '] + (joiner + later)
-  space_is_skipped(joiner + later)
   tokens.word_stands_apart(joiner, later)
   tokens.word_is_read(joiner, later)
-  prove grammar.meaning(joiner, words) == :joiner
   space_is_skipped(rest)
   prove tokens.after_spaces(rest) == rest
 }
@@ -236,8 +219,6 @@ proof fn number_is_read(has_minus: Bool, numeral: Numeral, later: [u8]) {
   claim tokens.first_numeral(unsigned, ".") == (numeral, later)
   claim not tokens.starts_with_byte(unsigned, '.')
 
-  prove (numeral.written() + later)[0] is '0'..='9'
-  prove tokens.after_sign(text) == numeral.written() + later
   prove unsigned == numeral.written() + later
   tokens.numeral_is_read(numeral, later, ".")
 }
@@ -257,10 +238,7 @@ proof fn unit_word_is_read(
   claim tokens.after_spaces(before.rest) == word + later
   claim tokens.first_word(word + later) == word and tokens.after_word(word + later) == later
 
-  tokens.word_stands_apart(word, later)
   tokens.word_is_read(word, later)
-  space_is_skipped(word + later)
-  if has_space { prove before.rest == [' '] + (word + later) }
 }
 
 // If no weeks, days or hours come before a doubtful word for minutes, then either nothing does, or
@@ -275,8 +253,4 @@ proof fn doubt_is_harmless(parts: [Part], listing: Listing, at: Int) {
   }
 
   word_has_its_meaning(listing, at)
-  if grammar.could_mean_months(listing.word(at), listing.words) and lacks_months(listing.terms) {
-    prove at > 0 and listing.terms[0].unit is :year | :week | :day
-    prove parts[at - 1].unit is :week | :day | :hour
-  }
 }

@@ -40,7 +40,6 @@ fn Reader.read_iso(edit self) fails ParseError {
   _ = eat_letter(edit @scanner, 'p')
   var is_after_t = false, previous: Unit? = none
   loop {
-    invariant @continues(old self)
     invariant grammar.iso_parts(@reading(), is_after_t, @options) == expected
     invariant previous == @tally.parts.last()?.unit
     decreases @scanner.remaining()
