@@ -15,7 +15,7 @@
 6. No text can crash or hang my program.
 
 ## Other rules
-- A minus goes on the first part alone or on every part. A part's sign counts even if the part is zero, so `0h -30m` has mixed signs. In ISO 8601, only a minus before the P covers other parts.
+- A minus goes on the first part alone or on every part. A part's sign counts even if the part is zero, so `0h -30m` has mixed signs. In ISO 8601, only a minus before the P covers other parts, and they can't then have signs of their own.
 - Spaces of any kind may surround a duration, and the Unicode minus sign is a minus. Digits are ASCII.
 - Outside ISO 8601, parts may come in any order, and only the first may start with its point, as `.5h` does.
 - A clock's first field may be any size. The others have two digits, from 00 to 59, and only the last may have a fraction. A clock counts as giving each of its units, so `1:05:30 2s` repeats seconds.

@@ -74,11 +74,21 @@ fn main() {
 Words of one or two characters have to match in case, and longer ones don't. A table is refused if a word has two meanings, or has a digit, a space or one of `+ - − . , :` in it.
 
 ## What's proved, and what's tested
-These are proved for all inputs:
-- `parse` and `print` always finish, and never panic. No Span has counts of opposite signs.
-- Adding a part such as 1.5 hours changes its own count by exactly that amount, however many digits it has, and leaves the other two alone. A repeated unit is always refused, and a part is called inexact or too large only if it is.
-- With `splits_days`, days and weeks are still added exactly, less than 24 hours of each part becomes time, and the months don't change. When such a part is refused is only tested.
-- The rule for signs never overrules one that's written.
-- When a count is split into units for printing, they add up to it exactly.
+These are proved of `parse` and `print`, for every text, span, table and choice of options. The claims are in timespan.stet and proved.stet.
+- **Every printed duration reads back** as the same three counts, in all four styles.
+- **`parse` returns the exact total of the parts that a text spells,** however many digits they have. grammar.stet says which parts those are.
+- **It refuses a text only if it has to:** grammar.stet finds it malformed, ambiguous or mixed in sign, a unit is repeated, a fraction isn't exact, or a count would overflow. It refuses all of those.
+- **The counts stay apart.** A part adds only to its own count, except that with `splits_days`, the fraction of a day or a week can add less than 24 hours of time.
+- **A bare 1:30 isn't read.** Without `clock_start`, any text with just one colon is refused.
+- **A minus isn't dropped.** If a text with a `-` in it is read, none of its counts is positive. No Span has counts of opposite signs.
+- **You can slice the text by an error's offsets.** They're inside it and between characters, and they mark something unless they're at its end.
+- **Both calls finish, and never panic,** as long as memory lasts. How long they take isn't proved.
 
-The rest is only tested: the units' sizes, finding the numbers, words and signs in a text, refusing ambiguous forms, where errors point, and that every printed duration reads back. The tests compare the reader with a big-integer model, and print and read generated spans in every style, with generated tables.
+The proofs stop here, and the rest is only tested:
+- That grammar.stet is the right grammar. It restates the rules for each style and for the other ambiguous forms, such as `1y6m`, so it could share a mistake with the reader.
+- What the grammar and the reader both use: the units' sizes, which characters make a word, how a table matches a word, and which words could mean months. They also share the rule for signs, which is proved never to overrule one that's written.
+- Which problem an error names, and that its offsets mark the right place. The step that adds up the parts is proved to name only a true problem, but that isn't followed out to `parse`.
+- Which tables are accepted, and that their `others` are read.
+- Which of the texts that would read back gets printed, such as `1 hour` and not `60 minutes`.
+
+The tests compare the reader with a separate big-integer model, on words, clocks and ISO 8601, with a sign on each part and with every option. They compare the counts, or the problem and its place. They also print and read spans in every style, with generated tables that leave units out and have words that are close to one another.
