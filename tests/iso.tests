@@ -10,6 +10,7 @@ test counts {
   " p1dt36h "        => (0, 1, 36 * hour)
   "P0.5Y"            => (6, 0, 0)
   "PT1,5H"           => (0, 0, 90 * minute)
+  "PT.5S"            => (0, 0, 500_000_000)
   "PT0.000000001S"   => (0, 0, 1)
   "+PT0S"            => (0, 0, 0)
   "-P1Y2DT3H"        => (-12, -2, -3 * hour)
@@ -22,6 +23,8 @@ test refusal {
   "P1DT"                   => (:expected_number, "P1DT[]")
   "PT1HT2M"                => (:expected_number, "PT1H[T]2M")
   "P1D 2h"                 => (:expected_number, "P1D[ ]2h")
+  "PT1H,30M"               => (:expected_number, "PT1H[,]30M")
+  "PT1H.30M"               => (:expected_number, "PT1H[.]30M")
   "P12"                    => (:missing_unit, "P[12]")
   "P0001-02-03"            => (:missing_unit, "P[0001]-02-03")
   "P1H"                    => (:unknown_unit, "P1[H]")
