@@ -215,6 +215,7 @@ pub spec fn iso_part(before: Reading, is_after_t: Bool, options: Options) -> Rea
   }
 
   (numeral, rest) = try tokens.first_numeral(tokens.after_sign(before.rest), ascii_set(".,"))
+  if before.parts.size > 0 and numeral.whole.size == 0 { return none }
   unit = try lettered_unit(try rest.first(), is_after_t)
   if before.parts.last() is some(last) and Int(unit) < Int(last.unit) { return none }
 

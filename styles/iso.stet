@@ -62,7 +62,12 @@ fn Reader.read_iso_part(edit self, is_after_t: Bool, previous: Unit?) -> Unit fa
   start = @scanner.offset()
   sign = read_sign(edit @scanner)
 
-  // The standard makes a comma a decimal point, so here it has one meaning.
+  // Only the first number may start with its point, or PT1H,30M would have 0.3 minutes.
+  if previous is not none and is_before_digit(@scanner, iso_points) {
+    fail @error_ahead(:expected_number)
+  }
+
+  // The standard makes a comma a decimal point, so inside a number it has one meaning.
   number = read_number(edit @scanner, iso_points) else fail @error_ahead(:expected_number)
   letter_start = @scanner.offset()
   missing = @error(:missing_unit, start)
