@@ -1,4 +1,4 @@
-import timespan { Span, UnitWords, Vocabulary, english }
+import timespan { ParseError, Span, UnitWords, Vocabulary, english }
 import ./helpers { counts, hour, minute, refusal }
 
 test refusal {
@@ -28,4 +28,18 @@ test "the doubt comes from the table's own words" {
   var rows = timespan.english_rows().filter(row => row.unit != :month)
   rows.push(UnitWords { unit: :month, short: "kk", singular: "kuukausi", plural: "kuukautta" })
   expect timespan.parse("1y6m", Vocabulary(rows)) == Span(months: 12, nanoseconds: 6 * minute)
+}
+
+test "a table that prints Finnish and still reads English refuses 1y6m" {
+  var rows = timespan.english_rows().filter(row => row.unit != :month)
+  others: List<Text> = ["mo", "month", "months"]
+  rows.push(UnitWords {
+    unit: :month,
+    short: "kk",
+    singular: "kuukausi",
+    plural: "kuukautta",
+    others,
+  })
+
+  expect timespan.parse("1y6m", Vocabulary(rows)) fails ParseError { problem: :ambiguous_unit, .. }
 }
