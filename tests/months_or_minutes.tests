@@ -1,4 +1,5 @@
-import timespan { ParseError, Span, UnitWords, Vocabulary, english }
+import arrays
+import timespan { ParseError, Span, Unit, UnitWords, Vocabulary, english }
 import ./helpers { counts, hour, minute, refusal }
 
 test refusal {
@@ -42,4 +43,31 @@ test "a table that prints Finnish and still reads English refuses 1y6m" {
   })
 
   expect timespan.parse("1y6m", Vocabulary(rows)) fails ParseError { problem: :ambiguous_unit, .. }
+}
+
+// All of a row's words are read, so which of them get printed can't change what a text means.
+test "a text is read the same way, wherever its row has each word" {
+  var rows = timespan.english_rows()
+  rows[Int(Unit.month)].others.append(["kk", "kuukausi", "kuukautta"])
+  usual = Vocabulary(rows)
+  turn = each(0..10)
+  for edit row in rows {
+    words: List<Text> = [row.short, row.singular, row.plural] + row.others
+    [short, singular, plural] = arrays.map([0, 1, 2], at => words[(turn + at) % words.size])
+    row = UnitWords { ..row, short, singular, plural, others: words }
+  }
+
+  turned = Vocabulary(rows)
+  for row in rows {
+    for word in row.others {
+      for text in ["6{word}", "1y6{word}", "6{word} 3d", "3d6{word}"] {
+        expect (text, outcome(text, turned)) == (text, outcome(text, usual))
+      }
+    }
+  }
+}
+
+fn outcome(text: Str, words: Vocabulary) -> Text {
+  span = timespan.parse(text, words) catch e { return "{e}" }
+  "{span.months} {span.days} {span.nanoseconds}"
 }
