@@ -110,10 +110,17 @@ internal spec fn Vocabulary.reads(self, word: Str, meaning: Meaning) -> Bool {
   defines(@meanings, word, meaning)
 }
 
-// Whether a word for minutes is also how the word for a month begins, as m is in English.
+// Whether a word for minutes is also how any word for months begins, as m is in English.
 internal fn Vocabulary.could_mean_months(self, word: Str) -> Bool {
-  @meaning(word) == :unit(:minute)
-    and unicode.name_key(@row(:month).singular).starts_with(unicode.name_key(word))
+  if @meaning(word) != :unit(:minute) { return false }
+  start = unicode.name_key(word)
+  row = @row(:month)
+  any_starts_with([row.short, row.singular, row.plural], start)
+    or any_starts_with(row.others, start)
+}
+
+fn any_starts_with(words: [Text], start: Str) -> Bool {
+  words.any(word => unicode.name_key(word).starts_with(start))
 }
 
 internal fn Vocabulary.has(self, unit: Unit) -> Bool { @rows.has(unit) }
