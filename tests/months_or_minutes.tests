@@ -7,15 +7,19 @@ test refusal {
   "6m 3d"          => (:ambiguous_unit, "6[m] 3d")
   "1y2m3d4h"       => (:ambiguous_unit, "1y2[m]3d4h")
   "2 m and 1 week" => (:ambiguous_unit, "2 [m] and 1 week")
+  "3d 6m 1y"       => (:ambiguous_unit, "3d 6[m] 1y")
+  "3d 1y6m"        => (:ambiguous_unit, "3d 1y6[m]")
+  "1h 3d 6m"       => (:ambiguous_unit, "1h 3d 6[m]")
 }
 
 test counts {
-  "6m"      => (0, 0, 6 * minute)
-  "6m 1h"   => (0, 0, 66 * minute)
-  "3d6m"    => (0, 3, 6 * minute)
-  "1y6min"  => (12, 0, 6 * minute)
-  "1y2mo6m" => (14, 0, 6 * minute)
-  "1y1h6m"  => (12, 0, hour + 6 * minute)
+  "6m"       => (0, 0, 6 * minute)
+  "6m 1h"    => (0, 0, 66 * minute)
+  "1h30m 3d" => (0, 3, 90 * minute)
+  "3d6m"     => (0, 3, 6 * minute)
+  "1y6min"   => (12, 0, 6 * minute)
+  "1y2mo6m"  => (14, 0, 6 * minute)
+  "1y1h6m"   => (12, 0, hour + 6 * minute)
 }
 
 test "minutes are kept from being printed where months would be" {
