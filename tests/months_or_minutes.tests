@@ -75,3 +75,34 @@ fn outcome(text: Str, words: Vocabulary) -> Text {
   span = timespan.parse(text, words) catch e { return "{e}" }
   "{span.months} {span.days} {span.nanoseconds}"
 }
+
+// Returns every list of the units that has each of them once at most.
+fn orders(units: [Unit]) -> List<List<Unit>> {
+  var all: List<List<Unit>> = [[]]
+  for first in units {
+    for rest in orders(units.filter(unit => unit != first)) { all.push([first] + rest) }
+  }
+
+  all
+}
+
+fn is_longest_first(units: [Unit]) -> Bool { units.map(unit => Int(unit)).is_sorted() }
+
+// This goes by what a writer could have meant, and not by the reader's rule.
+test "in any order, m is refused where months fit better, and read where they don't fit" {
+  rows = timespan.english_rows()
+  for units in orders([:year, :month, :week, :day, :hour, :minute, :second]) {
+    at = units.find(:minute) else continue
+    text = units.map(unit => "1{rows[Int(unit)].short}").join(" ")
+    could_be_months = not units.has(:month) and units.any(unit => unit is :year | :week | :day)
+    is_beside_years = units.get(at - 1) == :year or units.get(at + 1) == :year
+    as_months = units.map(unit => if unit == :minute { Unit.month } else { unit })
+    months_fit = is_longest_first(as_months) or is_longest_first(as_months.reversed())
+    problem = refusal(text)?.0
+    if not could_be_months or (is_longest_first(units) and not is_beside_years) {
+      expect (text, problem) == (text, none)
+    } else if is_beside_years or months_fit {
+      expect (text, problem) == (text, :ambiguous_unit)
+    }
+  }
+}
