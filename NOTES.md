@@ -20,7 +20,7 @@
 - Outside ISO 8601, parts may come in any order.
 - In every style, only the first number may start with its point, as in `.5h` or `PT.5S`. So `1h.30m` and `PT1H,30M` are refused.
 - A clock's first field may be any size. The others have two digits, from 00 to 59, and only the last may have a fraction. A clock counts as giving each of its units, so `1:05:30 2s` repeats seconds.
-- A word for minutes that also begins any of the table's words for months is refused if the text has years, weeks or days but no months, unless weeks, days or hours come before it. So `3d6m` is read, `6m3d` isn't, and a year and six minutes prints as `1y0d6m`.
+- A word for minutes that also begins any of the table's words for months is refused if the text has years, weeks or days but no months, unless it comes right after weeks, days or hours, with no shorter unit before those and no years after it. So `3d6m` and `1h30m 3d` are read, `6m3d` and `3d6m1y` aren't, and a year and six minutes prints as `1y0d6m`.
 - ISO 8601 is read in either case, and any part may have a fraction. Its alternative form, `P0001-02-03`, isn't read.
 - Printing uses the longest units that the table has, so 30 days is `4w2d` in English. What's too small for them is a fraction of the smallest. ISO 8601 is printed without weeks.
 - The clock style leaves the clock out if there are months or days but no time.

@@ -59,6 +59,16 @@ pub spec fn could_have_months(reading: Reading) -> Bool {
   reading.has_doubtful_minutes
     and (has_unit(parts, :year) or has_unit(parts, :week) or has_unit(parts, :day))
     and not has_unit(parts, :month)
+    and any at in 0..parts.size { parts[at].unit == :minute and not is_past_months(parts, at) }
+}
+
+// Whether the parts have come down to weeks, days or hours just before this one, and don't go back
+// up to years after it.
+pub spec fn is_past_months(parts: [Part], at: Int) -> Bool {
+  0 < at < parts.size
+    and parts[at - 1].unit is :week | :day | :hour
+    and (every earlier in 0..at { Int(parts[earlier].unit) <= Int(parts[at - 1].unit) })
+    and every later in at..parts.size { parts[later].unit != :year }
 }
 
 pub spec fn after_separator(text: [u8], words: Vocabulary) -> [u8] {
@@ -105,10 +115,7 @@ pub spec fn unit_word(before: Reading, words: Vocabulary) -> (Unit, Reading)? {
   if word.size == 0 { return none }
   some(:unit(unit)) = meaning(word, words) else return none
 
-  parts = before.parts
-  is_doubtful = could_mean_months(word, words)
-    and not (has_unit(parts, :week) or has_unit(parts, :day) or has_unit(parts, :hour))
-  has_doubtful_minutes = before.has_doubtful_minutes or is_doubtful
+  has_doubtful_minutes = before.has_doubtful_minutes or could_mean_months(word, words)
   (unit, Reading { ..before, rest: tokens.after_word(text), has_doubtful_minutes })
 }
 

@@ -10,12 +10,14 @@ const day_of_24_hours = 24 * Unit.hour.size
 
 pub type Tally {
   pub readonly span: Span = Span.zero(),
-  seen: Set<Unit> = Set(),
+  // These are in the order that they were added.
+  pub readonly units: List<Unit> = [],
   // All that has been added.
   pub readonly parts: ProofOnly<List<Part>> = proof_only([]),
 }
   claim is_total_of(@span, @parts)
-  claim every unit: Unit { @seen.has(unit) == has_unit(@parts, unit) }
+  claim @units == @parts.map(part => part.unit)
+  claim every unit: Unit { @units.has(unit) == has_unit(@parts, unit) }
 
 pub fn Tally.new() -> Tally {
   claim result.span == Span.zero() and every unit: Unit { not result.has(unit) }
@@ -24,7 +26,7 @@ pub fn Tally.new() -> Tally {
   Tally {}
 }
 
-pub fn Tally.has(self, unit: Unit) -> Bool { @seen.has(unit) }
+pub fn Tally.has(self, unit: Unit) -> Bool { @units.has(unit) }
 
 // Adds one part, such as 1.5 hours.
 pub fn Tally.add(edit self, number: Number, unit: Unit, is_negative: Bool) fails Problem {
@@ -70,7 +72,7 @@ pub fn Tally.add(edit self, number: Number, unit: Unit, is_negative: Bool) fails
   magnitude = whole * unit.size + fraction
   prove total == (@span.get(unit.count) + if is_negative { -magnitude } else { magnitude }) * scale
   @span = plus(@span, unit.count, magnitude, is_negative) else fail :overflow
-  @seen.add(unit)
+  @units.push(unit)
   @parts = proof_only(@parts + [part])
 }
 
@@ -131,7 +133,7 @@ pub fn Tally.add_days_and_time(edit self, number: Number, unit: Unit, is_negativ
   prove fraction % day_of_24_hours == nanoseconds % day_of_24_hours
   with_days = plus(@span, :days, days, is_negative) else fail :overflow
   @span = plus(with_days, :nanoseconds, fraction % day_of_24_hours, is_negative) else fail :overflow
-  @seen.add(unit)
+  @units.push(unit)
   @parts = proof_only(@parts + [part])
 }
 

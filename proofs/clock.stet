@@ -19,7 +19,7 @@ proof fn clock_starts_with_number(time: [Term], is_negative: Bool) {
 
 proof fn clock_ends_listing(before: Reading, listing: Listing, time: [Term], options: Options) {
   require listing.style == :clock, is_clock(time), listing.is_read_to(before, listing.terms.size)
-  require before.rest == in_clock(time, listing.is_negative)
+  require before.rest == in_clock(time, listing.is_negative), are_ordered(listing.terms + time)
 
   spec is_negative = listing.is_negative
 
@@ -37,7 +37,7 @@ proof fn clock_ends_listing(before: Reading, listing: Listing, time: [Term], opt
   fields_are_read(time)
   prove are_read_from(added, time, is_negative)
   prove are_read_from(next.parts, listing.terms + time, is_negative)
-  prove not grammar.could_have_months(next)
+  doubt_is_harmless(next, listing.terms + time, is_negative)
 }
 
 proof fn fields_are_read(time: [Term]) {

@@ -42,13 +42,11 @@ spec fn Listing.is_read_to(self, reading: Reading, at: Int) -> Bool {
   0 <= at <= @terms.size
     and are_read_from(reading.parts, @terms[..at], @is_negative)
     and reading.signs == @signs_before(at)
-    and if reading.has_doubtful_minutes { not lacks_months(@terms) }
+    and if reading.has_doubtful_minutes { not has_minutes_after_years(@terms) }
 }
 
-// Whether the reader would refuse a doubtful word for minutes among these terms.
-spec fn lacks_months(terms: [Term]) -> Bool {
-  (any term in terms { term.unit is :year | :week | :day })
-    and every term in terms { term.unit != :month }
+spec fn has_minutes_after_years(terms: [Term]) -> Bool {
+  terms.size > 1 and terms[0].unit == :year and terms[1].unit == :minute
 }
 
 proof fn listing_is_read_from(
@@ -59,6 +57,7 @@ proof fn listing_is_read_from(
   options: Options,
 ) {
   require 0 <= at < listing.terms.size, are_ordered(listing.terms), listing.is_clear()
+  require are_ordered(listing.terms + time)
   require listing.can_end_with(time), listing.is_read_to(before, at)
   require before.rest == listing.item(at) + (listing.from(at + 1) + listing.ending(time))
   decreases listing.terms.size - at
@@ -89,7 +88,7 @@ proof fn listing_is_read_from(
   if grammar.worded_part(before, words, options) is some(next) {
     if is_last and time.size == 0 {
       prove listing.terms[..at + 1] == listing.terms + time
-      prove not grammar.could_have_months(next)
+      doubt_is_harmless(next, listing.terms, listing.is_negative)
     } else {
       prove grammar.after_separator(next.rest, words) == rest and not tokens.is_blank(next.rest)
       prove grammar.worded(before, words, options) == grammar.worded(next.at(rest), words, options)
@@ -187,7 +186,10 @@ proof fn item_is_read(before: Reading, listing: Listing, at: Int, later: [u8], o
   prove before.rest == minus(listing.has_minus(at)) + term.numeral(1).written() + named
   number_is_read(listing.has_minus(at), term.numeral(1), named)
   prove after_part(before.signs, tokens.first_sign(before.rest)) == listing.signs_before(at + 1)
-  doubt_is_harmless(before.parts, listing, at)
+  prove if grammar.could_mean_months(word, listing.words) {
+    not has_minutes_after_years(listing.terms)
+  }
+
   if grammar.unit_word(before.at(named), listing.words) is some((_, after)) {
     spec next = Reading { ..after, signs: listing.signs_before(at + 1) }.with_part(
       term.numeral(1),
@@ -241,16 +243,10 @@ proof fn unit_word_is_read(
   tokens.word_is_read(word, later)
 }
 
-// If no weeks, days or hours come before a doubtful word for minutes, then either nothing does, or
-// months do.
-proof fn doubt_is_harmless(parts: [Part], listing: Listing, at: Int) {
-  require 0 <= at < listing.terms.size, are_ordered(listing.terms), listing.is_clear()
-  require are_read_from(parts, listing.terms[..at], listing.is_negative)
+// When the longest units come first, minutes only stand where months would if they follow years.
+proof fn doubt_is_harmless(reading: Reading, terms: [Term], is_negative: Bool) {
+  require are_ordered(terms), are_read_from(reading.parts, terms, is_negative)
+  require if reading.has_doubtful_minutes { not has_minutes_after_years(terms) }
 
-  claim if grammar.could_mean_months(listing.word(at), listing.words)
-      and lacks_months(listing.terms) {
-    has_unit(parts, :week) or has_unit(parts, :day) or has_unit(parts, :hour)
-  }
-
-  word_has_its_meaning(listing, at)
+  claim not grammar.could_have_months(reading)
 }

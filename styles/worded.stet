@@ -20,12 +20,17 @@ fn Reader.read_worded(edit self, words: Vocabulary) fails ParseError {
     @skip_separator(words)
   }
 
-  // Whoever writes 1y6m or 6m3d probably means months.
-  if @doubtful_minutes is some(error)
-      and @has_any([:year, :week, :day])
-      and not @tally.has(:month) {
-    fail error
-  }
+  if @doubtful_minutes is some(error) and minutes_could_be_months(@tally.units) { fail error }
+}
+
+// Whoever writes 1y6m, 6m3d or 3d6m1y probably means months.
+fn minutes_could_be_months(units: [Unit]) -> Bool {
+  if units.has(:month) or not units.any(unit => unit is :year | :week | :day) { return false }
+  at = units.find(:minute) else return false
+  previous = units[..at].last() else return true
+  previous is not :week | :day | :hour
+    or units[..at].any(unit => Int(unit) > Int(previous))
+    or units[at..].has(:year)
 }
 
 fn Reader.read_part(edit self, words: Vocabulary) fails ParseError {
@@ -76,9 +81,7 @@ fn Reader.read_unit(edit self, words: Vocabulary, start: Size) -> Unit fails Par
   word_start = @scanner.offset()
   word = read_word(edit @scanner)
   if word.is_empty() { fail missing }
-  if words.could_mean_months(word) and not @has_any([:week, :day, :hour]) {
-    @doubtful_minutes = @error(:ambiguous_unit, word_start)
-  }
+  if words.could_mean_months(word) { @doubtful_minutes = @error(:ambiguous_unit, word_start) }
 
   match words.meaning(word) {
     some(:unit(unit)) => unit
@@ -86,8 +89,6 @@ fn Reader.read_unit(edit self, words: Vocabulary, start: Size) -> Unit fails Par
     none => fail @error(:unknown_unit, word_start)
   }
 }
-
-fn Reader.has_any(self, units: [Unit]) -> Bool { units.any(unit => @tally.has(unit)) }
 
 // Between two parts there may be a comma, a joiner, both or neither.
 fn Reader.skip_separator(edit self, words: Vocabulary) {

@@ -86,6 +86,16 @@ fn Model.is_negative(self) -> Bool { @signs.first()?.is_minus else false }
 
 fn Model.has_any(self, units: [Str]) -> Bool { units.any(unit => @units.has(unit)) }
 
+// The parts' units have to come down to weeks, days or hours, go straight on to the minutes, and
+// never go back to years.
+fn Model.has_clear_minutes(self) -> Bool {
+  (before, after) = @units.join(" ").cut_text(" minute")
+  shortest = Word.all.last_where(word => before.words().has(word.unit))
+  shortest is some(:weeks | :days | :hours)
+    and before.words().last() == shortest?.unit
+    and after?.contains("year") == false
+}
+
 fn Model.counts(self) -> Text { "{@totals[0]} {@totals[1]} {@totals[2]}" }
 
 // A minus goes on no part, on every part, or where that's allowed, on the first alone.
@@ -151,7 +161,7 @@ fn compare_worded(parts: [Part], options: Options) -> Text {
     match part.body {
       :amount(number, word) => {
         text += number.written() + word.spelling
-        if word == :m and not model.has_any(["week", "day", "hour"]) {
+        if word == :m {
           doubtful_m = "ambiguous_unit at {text.size - 1}..{text.size}"
         }
 
@@ -168,7 +178,9 @@ fn compare_worded(parts: [Part], options: Options) -> Text {
       return expect_outcome(text, options, "{fault.name} at {start}..{text.size}")
     }
 
-    could_be_months = model.has_any(["year", "week", "day"]) and not model.has_any(["month"])
+    could_be_months = model.has_any(["year", "week", "day"])
+      and not model.has_any(["month"])
+      and not model.has_clear_minutes()
     expected = if could_be_months and doubtful_m is some(fault) { fault } else { model.counts() }
     _ = expect_outcome(text, options, expected)
   }
