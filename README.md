@@ -78,7 +78,7 @@ These are proved of `parse` and `print`, for every text, span, table and choice 
 - **Every printed duration reads back** as the same three counts, in all four styles.
 - **`parse` returns the exact total of the parts that a text spells,** however many digits they have. grammar.stet says which parts those are.
 - **It refuses a text only if it has to:** grammar.stet finds it malformed, ambiguous or mixed in sign, a unit is repeated, a fraction isn't exact, or a count would overflow. It refuses all of those.
-- **The counts stay apart.** A part adds only to its own count, except that with `splits_days`, the fraction of a day or a week can add less than 24 hours of time.
+- **The counts stay apart.** Years and months add only to the months, weeks and days to the days, and the rest to the nanoseconds, each at its usual size. The exception is that with `splits_days`, the fraction of a day or a week can add less than 24 hours of time.
 - **A bare 1:30 isn't read.** Without `clock_start`, any text with just one colon is refused.
 - **A minus isn't dropped.** If a text with a `-` in it is read, none of its counts is positive. No Span has counts of opposite signs.
 - **You can slice the text by an error's offsets.** They're inside it and between characters, and they mark something unless they're at its end.
@@ -86,7 +86,7 @@ These are proved of `parse` and `print`, for every text, span, table and choice 
 
 The proofs stop here, and the rest is only tested:
 - That grammar.stet is the right grammar. It restates the rules for each style and for the other ambiguous forms, such as `1y6m`, so it could share a mistake with the reader.
-- What the grammar and the reader both use: the units' sizes, which characters make a word, how a table matches a word, and which words could mean months. They also share the rule for signs, which is proved never to overrule one that's written.
+- What the grammar and the reader both use: which characters make a word, how a table matches a word, and which words could mean months. They also share the rule for signs, which is proved never to overrule one that's written.
 - Which problem an error names, and that its offsets mark the right place. The step that adds up the parts is proved to name only a true problem, but that isn't followed out to `parse`.
 - Which tables are accepted, and that their `others` are read.
 - Which of the texts that would read back gets printed, such as `1 hour` and not `60 minutes`.

@@ -17,6 +17,18 @@ pub fn read_back(span: Span, style: Style, words: Vocabulary, options: Options) 
   timespan.parse(text, words, options)
 }
 
+// The other claims take each unit's count and size from the same table as the code does.
+pub proof fn units_are_the_usual_ones(unit: Unit) {
+  claim (unit.count == :months) == (unit is :year | :month)
+  claim (unit.count == :days) == (unit is :week | :day)
+  claim Unit.month.size == 1 and Unit.day.size == 1 and Unit.nanosecond.size == 1
+  claim Unit.year.size == 12 * Unit.month.size and Unit.week.size == 7 * Unit.day.size
+  claim Unit.hour.size == 60 * Unit.minute.size and Unit.minute.size == 60 * Unit.second.size
+  claim Unit.second.size == 1000 * Unit.millisecond.size
+  claim Unit.millisecond.size == 1000 * Unit.microsecond.size
+  claim Unit.microsecond.size == 1000 * Unit.nanosecond.size
+}
+
 // Months never turn into days or time, nothing turns into months, and whole days never turn into
 // time. `parse` returns the total of these amounts.
 pub proof fn counts_stay_apart(part: Part, count: Count) {
