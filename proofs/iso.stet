@@ -58,7 +58,6 @@ proof fn iso_is_read_from(
   spec next = signed.with_part(term.numeral(1), term.unit, options)
 
   iso_part_is_read(marked, term.numeral(1), term.unit, later, options)
-  prove if is_time(terms, at - 1) { is_time(terms, at) }
   prove before.rest
     == if is_time(terms, at) and not is_time(terms, at - 1) {
       ['T'] + marked.rest

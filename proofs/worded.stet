@@ -155,6 +155,8 @@ proof fn joiner_is_skipped(joiner: Str, rest: [u8], words: Vocabulary) {
   claim grammar.after_separator(text, words) == rest and not tokens.is_blank(text)
 
   spec later = [' '] + rest
+
+  // The joiner isn't taken for a space or a comma, and it ends at the space after it.
   tokens.word_stands_apart(joiner, later)
   tokens.word_is_read(joiner, later)
   space_is_skipped(rest)

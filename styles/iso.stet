@@ -41,7 +41,6 @@ fn Reader.read_iso(edit self) fails ParseError {
   var is_after_t = false, previous: Unit? = none
   loop {
     invariant grammar.iso_parts(@reading(), is_after_t, @options) == expected
-    invariant previous == @tally.parts.last()?.unit
     decreases @scanner.remaining()
 
     if not is_after_t { is_after_t = eat_letter(edit @scanner, 't') }
