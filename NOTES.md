@@ -5,6 +5,9 @@
 - **Does the minus in `-1h 30m` cover both parts?** It does here, as in Go and the SQL standard. Postgres would subtract only the hour.
 - **Can a duration have counts of different signs?** No. Text with mixed signs is refused, so such a duration could never be read back, and none can be made.
 - **Can a table leave units out?** Any but months, days and seconds, without which some durations couldn't be printed.
+- **Is `1h30m` ambiguous if the table's `m` (or `M`) means months?** It's read as the table says, as an hour and 30 months. Only a word for minutes is ever doubted. Doubting one for months too would refuse that, and a month and 30 seconds could no longer print as `1m30s`.
+- **Is `1.500 Sekunden` ambiguous?** The point is decimal in every table, so it's 1.5 seconds, though a German writer may mean 1500. `1,500` is refused outside ISO 8601. A table could instead name its decimal mark.
+- **With `splits_days`, is `0.5w 0.5d` four days?** Each part is split by itself, so it's 3 days and 24 hours. The fractions could instead be added up first.
 
 ## Rules that must always hold
 1. Whatever I print, in any style and with any table, reads back as the same three counts.

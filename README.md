@@ -71,7 +71,7 @@ fn main() {
 }
 ```
 
-Words of one or two characters have to match in case, and longer ones don't. A table is refused if a word has two meanings, or has a digit, a space or one of `+ - − . , :` in it.
+Words of one or two characters have to match in case, and longer ones don't. Capitals follow Unicode's default rules, so if they're spelled differently, as the Turkish `YIL` and the Greek `ΜΗΝΕΣ` are, list them in `others`. A table is refused if a word has two meanings, or has an ASCII digit, a space or one of `+ - − . , :` in it.
 
 ## What's proved, and what's tested
 These are proved of `parse` and `print`, for every text, span, table and choice of options. The claims are in timespan.stet and proved.stet.
@@ -91,4 +91,4 @@ The proofs stop here, and the rest is only tested:
 - Which tables are accepted, and that their `others` are read.
 - Which of the texts that would read back gets printed, such as `1 hour` and not `60 minutes`.
 
-The tests compare the reader with a separate big-integer model, on words, clocks and ISO 8601, with a sign on each part and with every option. They compare the counts, or the problem and its place. They also print and read spans in every style, with generated tables that leave units out and have words that are close to one another.
+The tests compare the reader with a separate big-integer model, on words, clocks and ISO 8601, with a sign on each part and with every option. They compare the counts, or the problem and its place. They also print and read spans in every style, with generated tables that leave units out and have words that are close to one another. Three more look for mistakes that the grammar could share: they put a stray comma or period all through a printed span, try an `m` in every order of seven units, and change which of a row's words are printed.

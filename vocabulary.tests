@@ -31,6 +31,15 @@ test "an accent matches however it was typed" {
   expect english_with("år", :year).meaning("a\u{30a}r") == :unit(:year)
 }
 
+test "capitals that are spelled differently have to be listed" {
+  (word, capitals) = each(("yıl", "YIL"), ("μήνες", "ΜΗΝΕΣ"))
+  var rows = english_rows()
+  rows[Int(Unit.year)].others.push(word)
+  expect Vocabulary(rows).meaning(capitals) is none
+  rows[Int(Unit.year)].others.push(capitals)
+  expect Vocabulary(rows).meaning(capitals) == :unit(:year)
+}
+
 test "a word can't have two meanings" {
   expect english_with("m", :month) fails :two_meanings("m")
   expect english_with("MIN", :month) fails :two_meanings("min")
