@@ -1,4 +1,3 @@
-import arrays
 import timespan { ParseError, Span, Unit, UnitWords, Vocabulary, english }
 import ./helpers { counts, hour, minute, refusal }
 
@@ -57,8 +56,10 @@ test "a text is read the same way, wherever its row has each word" {
   turn = each(0..10)
   for edit row in rows {
     words: List<Text> = [row.short, row.singular, row.plural] + row.others
-    [short, singular, plural] = arrays.map([0, 1, 2], at => words[(turn + at) % words.size])
-    row = UnitWords { ..row, short, singular, plural, others: words }
+    row.short = words[turn % words.size]
+    row.singular = words[(turn + 1) % words.size]
+    row.plural = words[(turn + 2) % words.size]
+    row.others = words
   }
 
   turned = Vocabulary(rows)
