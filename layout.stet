@@ -4,6 +4,7 @@ part proofs/clock, proofs/iso, proofs/worded
 
 import ./grammar { Reading }
 import ./parts { Numeral, Part, has_unit, is_duration, is_total_of }
+import ./plurals { form_for }
 import ./printer { Style }
 import ./reader { Options }
 import ./signs { Signs, after_part }
@@ -69,7 +70,7 @@ pub spec fn Listing.word(self, at: Int) -> List<u8> {
   term = @terms[at]
   if not @words.has(term.unit) { return [] }
   row = @words.row(term.unit)
-  if @style != :worded { row.short } else if term.is_one() { row.singular } else { row.plural }
+  if @style == :worded { row.in_form(form_for(term, @words.plural_rule)) } else { row.short }
 }
 
 // Whether the table has every unit, and no word for minutes stands where months would.

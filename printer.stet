@@ -2,6 +2,7 @@
 
 import ./grammar
 import ./layout { Listing }
+import ./plurals { form_for }
 import ./span { Span, Unit }
 import ./terms { Term, describe, split, split_without_zeros, splits_describe }
 import ./vocabulary { Vocabulary }
@@ -150,7 +151,7 @@ fn word_for(term: Term, style: Style, words: Vocabulary) -> Str {
   claim words.reads(result, :unit(term.unit))
 
   row = words.row(term.unit)
-  if style != :worded { row.short } else if term.is_one() { row.singular } else { row.plural }
+  if style == :worded { row.in_form(form_for(term, words.plural_rule)) } else { row.short }
 }
 
 // Splits a span among the table's units, and leaves out those that it has none of.

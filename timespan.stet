@@ -8,6 +8,7 @@ must not panic
 import ./grammar
 import ./layout
 import ./parts { is_duration, is_total_of }
+import ./plurals
 import ./printer
 import ./problem
 import ./reader
@@ -22,6 +23,7 @@ pub type UnitSize = span.UnitSize
 
 pub type Vocabulary = vocabulary.Vocabulary
 pub type UnitWords = vocabulary.UnitWords
+pub type PluralRule = plurals.PluralRule
 pub type VocabularyError = vocabulary.VocabularyError
 
 pub type Options = reader.Options

@@ -1,17 +1,28 @@
 // An application's table of unit words, which is used both to read and to print.
 
 import unicode
+import ./plurals { Form, PluralRule }
 import ./span { Count, Unit }
 import ./tokens
 
 // The words for one unit. All of them are read. The compact style prints `short`, and the worded
-// style prints `singular` after a 1 and `plural` after any other number.
+// style prints `singular`, `few` or `plural`, as the table's plural rule says.
 pub data UnitWords {
   unit: Unit,
   short: Text,
   singular: Text,
   plural: Text,
   others: List<Text> = [],
+  // Without this, the plural is printed in its place.
+  few: Text? = none,
+}
+
+internal fn UnitWords.in_form(self, form: Form) -> Str {
+  match form {
+    :singular => @singular
+    :few if @few is some(word) => word
+    :few | :plural => @plural
+  }
 }
 
 pub type Meaning = unit(Unit) | joiner
@@ -20,6 +31,7 @@ pub type Vocabulary {
   rows: Map<Unit, UnitWords>,
   // This is the word that's printed before the last part, as "and" is in English.
   internal readonly joiner: Text?,
+  internal readonly plural_rule: PluralRule,
   meanings: Map<Text, Meaning>,
 }
   claim every unit in needed_units { @rows.has(unit) }
@@ -36,6 +48,7 @@ spec fn defines_row(meanings: Map<Text, Meaning>, row: UnitWords, unit: Unit) ->
   defines(meanings, row.short, :unit(unit))
     and defines(meanings, row.singular, :unit(unit))
     and defines(meanings, row.plural, :unit(unit))
+    and defines(meanings, row.in_form(:few), :unit(unit))
 }
 
 spec fn keeps(meanings: Map<Text, Meaning>, before: Map<Text, Meaning>) -> Bool {
@@ -63,7 +76,11 @@ VocabularyError is Shown {
 const needed_units: List<Unit> = [:month, :day, :second]
 
 // Checks a table. Joiners are the words that may stand between two parts, such as "and".
-pub fn Vocabulary.new(rows: [UnitWords], joiners: [Text] = []) -> Vocabulary fails VocabularyError {
+pub fn Vocabulary.new(
+  rows: [UnitWords],
+  joiners: [Text] = [],
+  plural_rule: PluralRule = :english,
+) -> Vocabulary fails VocabularyError {
   var by_unit = Map<Unit, UnitWords>(), meanings = Map<Text, Meaning>()
   for row in rows {
     invariant every unit, known in by_unit { defines_row(meanings, known, unit) }
@@ -71,6 +88,7 @@ pub fn Vocabulary.new(rows: [UnitWords], joiners: [Text] = []) -> Vocabulary fai
     if by_unit.has(row.unit) { fail :repeated_unit(row.unit) }
     by_unit[row.unit] = row
     define_all(edit meanings, [row.short, row.singular, row.plural], :unit(row.unit))
+    if row.few is some(word) { define(edit meanings, word, :unit(row.unit)) }
     define_all(edit meanings, row.others, :unit(row.unit))
   }
 
@@ -81,7 +99,7 @@ pub fn Vocabulary.new(rows: [UnitWords], joiners: [Text] = []) -> Vocabulary fai
     fail :missing_unit(unit)
   }
 
-  Vocabulary { rows: by_unit, joiner: joiners.first(), meanings }
+  Vocabulary { rows: by_unit, joiner: joiners.first(), plural_rule, meanings }
 }
 
 fn define_all(edit meanings: Map<Text, Meaning>, words: [Text], meaning: Meaning)
@@ -117,6 +135,7 @@ internal fn Vocabulary.could_mean_months(self, word: Str) -> Bool {
   row = @row(:month)
   any_starts_with([row.short, row.singular, row.plural], start)
     or any_starts_with(row.others, start)
+    or (row.few is some(few) and any_starts_with([few], start))
 }
 
 fn any_starts_with(words: [Text], start: Str) -> Bool {
@@ -128,7 +147,8 @@ internal fn Vocabulary.has(self, unit: Unit) -> Bool { @rows.has(unit) }
 internal fn Vocabulary.row(self, unit: Unit) -> read UnitWords {
   proved require @has(unit)
 
-  claim every word in [result.short, result.singular, result.plural] { @reads(word, :unit(unit)) }
+  claim @reads(result.short, :unit(unit))
+  claim every form: Form { @reads(result.in_form(form), :unit(unit)) }
 
   @rows.get(unit) else never
 }

@@ -67,3 +67,19 @@ test "only months, days and seconds have to be in a table" {
     expect Vocabulary(rows).meaning(unit.name) is none
   }
 }
+
+fn english_with_few(word: Str, unit: Unit) -> Vocabulary {
+  var rows = english_rows()
+  rows[Int(unit)].few = word
+  Vocabulary(rows, ["and"])
+}
+
+test "a few word is matched and checked like the row's other words" {
+  expect english_with_few("sekundy", :second).meaning("SEKUNDY") == :unit(:second)
+  expect english_with_few("sy", :second).meaning("SY") is none
+  expect english_with_few("seconds", :second) succeeds
+  expect english_with_few("days", :second) fails :two_meanings("days")
+  expect english_with_few("and", :second) fails :two_meanings("and")
+  expect english_with_few("", :second) fails :not_a_word("")
+  expect english_with_few("sek.", :second) fails :not_a_word("sek.")
+}

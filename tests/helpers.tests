@@ -1,5 +1,5 @@
 import random { Rng }
-import timespan { Options, Problem, Span, UnitWords, Vocabulary, english }
+import timespan { Options, PluralRule, Problem, Span, UnitWords, Vocabulary, english }
 
 pub const second = 1_000_000_000
 pub const minute = 60 * second
@@ -50,4 +50,21 @@ pub fn japanese() -> Vocabulary {
     UnitWords { unit: :minute, short: "分", singular: "分", plural: "分" },
     UnitWords { unit: :second, short: "秒", singular: "秒", plural: "秒" },
   ])
+}
+
+// The days have no few word.
+pub fn polish(plural_rule: PluralRule = :polish) -> Vocabulary {
+  rows = [
+    UnitWords {
+      unit: :month,
+      short: "mies",
+      singular: "miesiąc",
+      plural: "miesięcy",
+      few: "miesiące",
+    },
+    UnitWords { unit: :day, short: "d", singular: "dzień", plural: "dni" },
+    UnitWords { unit: :second, short: "s", singular: "sekunda", plural: "sekund", few: "sekundy" },
+  ]
+
+  Vocabulary(rows, ["i"], plural_rule)
 }

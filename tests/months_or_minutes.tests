@@ -48,6 +48,27 @@ test "a table that prints Finnish and still reads English refuses 1y6m" {
   expect timespan.parse("1y6m", Vocabulary(rows)) fails ParseError { problem: :ambiguous_unit, .. }
 }
 
+test "a few word for months casts doubt too" {
+  var rows = timespan.english_rows()
+  rows[Int(Unit.month)] = UnitWords {
+    unit: :month,
+    short: "kk",
+    singular: "kk",
+    plural: "kk",
+    few: "months",
+  }
+
+  expect timespan.parse("1y6m", Vocabulary(rows)) fails ParseError { problem: :ambiguous_unit, .. }
+}
+
+test "a doubtful few word is kept from being printed where months would be" {
+  var rows = timespan.english_rows()
+  rows[Int(Unit.minute)].few = "m"
+  words = Vocabulary(rows, plural_rule: :czech)
+  expect timespan.print(Span(12, 0, 2 * minute), :worded, words) == "1 year, 0 days, 2 m"
+  expect timespan.print(Span(12, 0, 5 * minute), :worded, words) == "1 year, 5 minutes"
+}
+
 // All of a row's words are read, so which of them get printed can't change what a text means.
 test "a text is read the same way, wherever its row has each word" {
   var rows = timespan.english_rows()
