@@ -2,6 +2,7 @@
 // arithmetic or say why a text is refused, and it has to be kept apart from the reader that it
 // checks.
 
+import ./marks { Marks }
 import ./parts { Numeral, Part, has_unit }
 import ./reader { Options }
 import ./signs { Sign, Signs, after_part }
@@ -91,9 +92,12 @@ pub spec fn worded_part(before: Reading, words: Vocabulary, options: Options) ->
   is_first = before.signs == :no_parts
   sign = tokens.first_sign(before.rest)
   unsigned = tokens.after_spaces(tokens.after_sign(before.rest))
-  if not is_first and tokens.starts_with_byte(unsigned, '.') { return none }
-  (numeral, rest) = try tokens.first_numeral(unsigned, ".")
-  if tokens.starts_with_byte(rest, ':') { return clock(before.at(rest), sign, numeral, options) }
+  (numeral, rest) = try plain_numeral(unsigned, words.marks)
+  if numeral.whole.size == 0 and not (is_first and words.marks.decimal == :point) { return none }
+  if tokens.starts_with_byte(rest, ':') {
+    return clock(before.at(rest), sign, numeral, words.marks, options)
+  }
+
   if tokens.starts_with_mark(rest, ",") { return none }
   if is_first and is_zero(numeral) and tokens.is_blank(rest) { return before.at(rest) }
 
@@ -102,6 +106,20 @@ pub spec fn worded_part(before: Reading, words: Vocabulary, options: Options) ->
   has_period =
     tokens.starts_with_byte(after.rest, '.') and not tokens.starts_with_mark(after.rest, ".")
   if has_period { after.at(after.rest[1..]) } else { after }
+}
+
+// A number without groups. The default marks leave one more point or comma for the next step to
+// refuse.
+pub spec fn plain_numeral(text: [u8], marks: Marks) -> (Numeral, [u8])? {
+  claim if result is some((_, rest)) { rest.size < text.size }
+
+  (numeral, rest) = try tokens.first_numeral(text, points(marks))
+  if marks != Marks {} and tokens.starts_with_mark(rest, ascii_set(".,")) { return none }
+  (numeral, rest)
+}
+
+pub spec fn points(marks: Marks) -> AsciiSet {
+  if marks.decimal == :comma { "," } else { "." }
 }
 
 pub spec fn is_zero(numeral: Numeral) -> Bool {
@@ -139,14 +157,20 @@ spec fn as_text(bytes: [u8]) -> Str? {
 // ## Clocks
 
 // The rest of a clock, after its sign and its first field.
-pub spec fn clock(before: Reading, sign: Sign, first: Numeral, options: Options) -> Reading? {
+pub spec fn clock(
+  before: Reading,
+  sign: Sign,
+  first: Numeral,
+  marks: Marks,
+  options: Options,
+) -> Reading? {
   opaque
 
   claim if result is some(after) {
     after.rest.size <= before.rest.size and before.parts.is_prefix_of(after.parts)
   }
 
-  (fields, rest) = try clock_fields([first], before.rest)
+  (fields, rest) = try clock_fields([first], before.rest, marks)
   if tokens.starts_with_mark(rest, ",") { return none }
   if fields.size < 3 and options.clock_start is none { return none }
   if sign == :bare and before.signs.is_negative { return none }
@@ -158,15 +182,19 @@ pub spec fn clock(before: Reading, sign: Sign, first: Numeral, options: Options)
 }
 
 // Returns all of a clock's fields, given the first few, and what follows them.
-pub spec fn clock_fields(fields: [Numeral], text: [u8]) -> (List<Numeral>, [u8])? {
+pub spec fn clock_fields(fields: [Numeral], text: [u8], marks: Marks) -> (List<Numeral>, [u8])? {
   decreases text.size
   claim if result is some((_, rest)) { rest.size <= text.size }
 
   if not tokens.starts_with_byte(text, ':') { return (fields, text) }
   if fields.size == 3 or any field in fields { field.fraction.size > 0 } { return none }
-  (field, rest) = try tokens.first_numeral(text[1..], ".")
-  if field.whole.size != 2 or field.whole[0] > '5' { return none }
-  clock_fields(fields + [field], rest)
+  (field, rest) = try clock_field(text[1..], marks)
+  clock_fields(fields + [field], rest, marks)
+}
+
+pub spec fn clock_field(text: [u8], marks: Marks) -> (Numeral, [u8])? {
+  (field, rest) = try plain_numeral(text, marks)
+  if field.whole.size != 2 or field.whole[0] > '5' { none } else { (field, rest) }
 }
 
 pub spec fn clock_parts(

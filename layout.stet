@@ -3,6 +3,7 @@
 part proofs/clock, proofs/iso, proofs/worded
 
 import ./grammar { Reading }
+import ./marks { DecimalMark, Marks }
 import ./parts { Numeral, Part, has_unit, is_duration, is_total_of }
 import ./plurals { form_for }
 import ./printer { Style }
@@ -55,8 +56,13 @@ pub spec fn Listing.gap(self, at: Int) -> List<u8> {
 pub spec fn Listing.item(self, at: Int) -> List<u8> {
   require 0 <= at < @terms.size
 
-  minus(@has_minus(at)) + @terms[at].numeral(1).written() + space(@style == :worded) + @word(at)
+  minus(@has_minus(at))
+    + @terms[at].numeral(1).written(@mark())
+    + space(@style == :worded)
+    + @word(at)
 }
+
+spec fn Listing.mark(self) -> DecimalMark { @words.marks.decimal }
 
 spec fn Listing.has_minus(self, at: Int) -> Bool { @is_negative and (at == 0 or @style == :clock) }
 
@@ -85,15 +91,19 @@ pub spec fn Listing.is_clear(self) -> Bool {
 
 // What follows the months and days. There's no clock if there are no terms for the time.
 pub spec fn Listing.ending(self, time: [Term]) -> List<u8> {
-  if time.size == 0 { [] } else { space(@terms.size > 0) + in_clock(time, @is_negative) }
+  if time.size == 0 {
+    []
+  } else {
+    space(@terms.size > 0) + in_clock(time, @is_negative, @mark())
+  }
 }
 
-spec fn in_clock(time: [Term], is_negative: Bool) -> List<u8> {
+spec fn in_clock(time: [Term], is_negative: Bool, mark: DecimalMark) -> List<u8> {
   [hours, minutes, seconds] = time else return []
-  minus(is_negative) + hours.numeral(1).written() + field(minutes) + field(seconds)
+  minus(is_negative) + hours.numeral(1).written(mark) + field(minutes, mark) + field(seconds, mark)
 }
 
-spec fn field(term: Term) -> List<u8> { [':'] + term.numeral(2).written() }
+spec fn field(term: Term, mark: DecimalMark) -> List<u8> { [':'] + term.numeral(2).written(mark) }
 
 spec fn Listing.can_end_with(self, time: [Term]) -> Bool {
   time.size == 0 or (@style == :clock and is_clock(time))
@@ -121,7 +131,10 @@ pub spec fn iso_from(terms: [Term], at: Int) -> List<u8> {
 
   if not 0 <= at < terms.size { return [] }
   mark: List<u8> = if is_time(terms, at) and not is_time(terms, at - 1) { ['T'] } else { [] }
-  mark + terms[at].numeral(1).written() + [iso_letter(terms[at].unit)] + iso_from(terms, at + 1)
+  mark
+    + terms[at].numeral(1).written(:point)
+    + [iso_letter(terms[at].unit)]
+    + iso_from(terms, at + 1)
 }
 
 spec fn is_time(terms: [Term], at: Int) -> Bool {

@@ -1,6 +1,7 @@
 // What the parts of a duration add up to, for claims to use. None of this is compiled, and its
 // numbers have no limit.
 
+import ./marks { DecimalMark }
 import ./number { Number, ten_to }
 import ./span { Count, Span, Unit }
 
@@ -18,8 +19,8 @@ pub spec fn numeral_of(number: Number) -> Numeral {
   Numeral { whole: number.whole, fraction: number.fraction }
 }
 
-pub spec fn Numeral.written(self) -> List<u8> {
-  if @fraction.size == 0 { @whole } else { @whole + ['.'] + @fraction }
+pub spec fn Numeral.written(self, mark: DecimalMark) -> List<u8> {
+  if @fraction.size == 0 { @whole } else { @whole + [mark.byte] + @fraction }
 }
 
 // Whether it's all digits, and has one before the point.

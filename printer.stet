@@ -83,7 +83,8 @@ fn clock(span: Span, words: Vocabulary) -> Text {
   time = split(span, :nanoseconds, [:hour, :minute, :second])
   [hours, minutes, seconds] = time else never
   if not terms.is_empty() { text += " " }
-  text += "{sign(span)}{hours.number()}:{minutes.number(2)}:{seconds.number(2)}"
+  mark = words.marks.decimal
+  text += "{sign(span)}{hours.number(mark)}:{minutes.number(mark, 2)}:{seconds.number(mark, 2)}"
 
   // The months, the days and the clock's fields make up the span, so the text spells it.
   proof splits_describe(calendar.0, calendar.1, time, span)
@@ -105,7 +106,7 @@ fn iso(span: Span) -> Text {
       has_t = true
     }
 
-    text += term.number() + iso_letter(term.unit)
+    text += term.number(:point) + iso_letter(term.unit)
   }
 
   prove every words: Vocabulary { layout.spells(text, span, words) } by {
@@ -142,7 +143,8 @@ fn sign(span: Span) -> Str {
 fn with_word(term: Term, style: Style, words: Vocabulary) -> Text {
   proved require words.has(term.unit)
 
-  "{term.number()}{if style == :worded { " " } else { "" }}{word_for(term, style, words)}"
+  number = term.number(words.marks.decimal)
+  "{number}{if style == :worded { " " } else { "" }}{word_for(term, style, words)}"
 }
 
 fn word_for(term: Term, style: Style, words: Vocabulary) -> Str {

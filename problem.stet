@@ -16,6 +16,7 @@ pub type Problem =
   | ambiguous_sign
   | ambiguous_unit
   | ambiguous_comma
+  | bad_number
 
 Problem is Shown {
   fn text(self) -> Text {
@@ -33,6 +34,7 @@ Problem is Shown {
       :ambiguous_sign => "a clock after a negative part needs a minus of its own"
       :ambiguous_unit => "here this could mean months or minutes"
       :ambiguous_comma => "this comma could be a decimal point or a thousands separator"
+      :bad_number => "a point or a comma is out of place in this number"
     }
   }
 }

@@ -3,6 +3,7 @@
 part proofs/marks
 
 import ./grammar { Reading }
+import ./marks { Marks }
 import ./parts { Numeral, Part, have_sign, total }
 import ./signs { Sign }
 import ./timespan { Count, Options, Span, Style, Unit, Vocabulary }

@@ -5,6 +5,7 @@ part styles/clock, styles/iso, styles/worded
 
 import scan
 import ./grammar { Reading }
+import ./marks { Marks, either_mark }
 import ./number { Number }
 import ./parts { have_sign, is_duration, is_total_of, numeral_of }
 import ./problem { ParseError, Problem }
@@ -125,6 +126,7 @@ fn read_number(edit scanner: scan.Scanner, points: AsciiSet) -> Number? {
   spec found = tokens.first_numeral(old scanner.rest, points)
 
   claim (result is none) == (found is none)
+  claim if result is none { scanner.rest == old scanner.rest }
   claim if result is some(number) and found is some((numeral, rest)) {
     numeral_of(number) == numeral and scanner.rest == rest
   }

@@ -2,6 +2,7 @@
 
 part proofs/terms
 
+import ./marks { DecimalMark }
 import ./number { ten_to }
 import ./parts { Numeral, Part, is_duration, is_total_of, total }
 import ./span { Count, Span, Unit }
@@ -108,12 +109,12 @@ pub spec fn total_billionths(terms: [Term]) -> Int {
 }
 
 // Returns the term's number, as in 90 or 1.25, with at least `width` digits before the point.
-pub fn Term.number(self, width: u8 = 1) -> Text {
-  claim result == @numeral(width).written()
+pub fn Term.number(self, mark: DecimalMark, width: u8 = 1) -> Text {
+  claim result == @numeral(width).written(mark)
 
   whole = @whole.zero_pad(width)
   if @billionths == 0 { return whole }
-  "{whole}.{@billionths.zero_pad(9).trim_end_chars("0")}"
+  "{whole}{Char(mark.byte)}{@billionths.zero_pad(9).trim_end_chars("0")}"
 }
 
 pub spec fn Term.numeral(self, width: Int) -> Numeral {

@@ -7,6 +7,7 @@ must not panic
 
 import ./grammar
 import ./layout
+import ./marks
 import ./parts { is_duration, is_total_of }
 import ./plurals
 import ./printer
@@ -23,6 +24,8 @@ pub type UnitSize = span.UnitSize
 
 pub type Vocabulary = vocabulary.Vocabulary
 pub type UnitWords = vocabulary.UnitWords
+pub type Marks = marks.Marks
+pub type DecimalMark = marks.DecimalMark
 pub type PluralRule = plurals.PluralRule
 pub type VocabularyError = vocabulary.VocabularyError
 

@@ -1,6 +1,7 @@
 // Finds the spaces, sign, number or word at the start of a text, for claims to use. None of this is
 // compiled. A claim sees a text as its bytes.
 
+import ./marks { DecimalMark }
 import ./parts { Numeral }
 import ./signs { Sign }
 import ./vocabulary { is_word_char }
@@ -95,15 +96,15 @@ pub proof fn word_chars_make_a_word(text: [u8]) {
   if text.size > 0 { word_chars_make_a_word(after_char(text)) }
 }
 
-pub proof fn numeral_is_read(numeral: Numeral, later: [u8], points: AsciiSet) {
-  require numeral.is_plain(), points.has('.')
+pub proof fn numeral_is_read(numeral: Numeral, mark: DecimalMark, later: [u8], points: AsciiSet) {
+  require numeral.is_plain(), points.has(mark.byte)
   require later.size == 0 or not ('0' <= later[0] <= '9' or points.has(later[0]))
 
-  claim first_numeral(numeral.written() + later, points) == (numeral, later)
+  claim first_numeral(numeral.written(mark) + later, points) == (numeral, later)
 
   if numeral.fraction.size > 0 {
-    spec rest = ['.'] + numeral.fraction + later
-    prove numeral.written() + later == numeral.whole + rest
+    spec rest = [mark.byte] + numeral.fraction + later
+    prove numeral.written(mark) + later == numeral.whole + rest
     digits_are_read(numeral.whole, rest)
     digits_are_read(numeral.fraction, later)
   }

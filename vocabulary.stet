@@ -1,6 +1,7 @@
 // An application's table of unit words, which is used both to read and to print.
 
 import unicode
+import ./marks { Marks }
 import ./plurals { Form, PluralRule }
 import ./span { Count, Unit }
 import ./tokens
@@ -31,6 +32,7 @@ pub type Vocabulary {
   rows: Map<Unit, UnitWords>,
   // This is the word that's printed before the last part, as "and" is in English.
   internal readonly joiner: Text?,
+  internal readonly marks: Marks,
   internal readonly plural_rule: PluralRule,
   meanings: Map<Text, Meaning>,
 }
@@ -79,6 +81,7 @@ const needed_units: List<Unit> = [:month, :day, :second]
 pub fn Vocabulary.new(
   rows: [UnitWords],
   joiners: [Text] = [],
+  marks: Marks = Marks {},
   plural_rule: PluralRule = :english,
 ) -> Vocabulary fails VocabularyError {
   var by_unit = Map<Unit, UnitWords>(), meanings = Map<Text, Meaning>()
@@ -99,7 +102,7 @@ pub fn Vocabulary.new(
     fail :missing_unit(unit)
   }
 
-  Vocabulary { rows: by_unit, joiner: joiners.first(), plural_rule, meanings }
+  Vocabulary { rows: by_unit, joiner: joiners.first(), marks, plural_rule, meanings }
 }
 
 fn define_all(edit meanings: Map<Text, Meaning>, words: [Text], meaning: Meaning)

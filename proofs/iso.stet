@@ -48,7 +48,7 @@ proof fn iso_is_read_from(
 
   spec term = terms[at]
   spec later = iso_from(terms, at + 1)
-  spec marked = before.at(term.numeral(1).written() + [iso_letter(term.unit)] + later)
+  spec marked = before.at(term.numeral(1).written(:point) + [iso_letter(term.unit)] + later)
   spec signed = Reading {
     ..before,
     rest: later,
@@ -83,7 +83,7 @@ proof fn iso_part_is_read(
   options: Options,
 ) {
   require numeral.is_plain(), unit is :year | :month | :day | :hour | :minute | :second
-  require before.rest == numeral.written() + [iso_letter(unit)] + later
+  require before.rest == numeral.written(:point) + [iso_letter(unit)] + later
   require if before.parts.last() is some(last) { Int(last.unit) < Int(unit) }
   require before.signs is :no_parts | :positive | :minus_for_all
 
@@ -92,5 +92,5 @@ proof fn iso_part_is_read(
   claim grammar.iso_part(before, unit.count == :nanoseconds, options)
     == Reading { ..before, rest: later, signs }.with_part(numeral, unit, options)
 
-  tokens.numeral_is_read(numeral, [iso_letter(unit)] + later, ascii_set(".,"))
+  tokens.numeral_is_read(numeral, :point, [iso_letter(unit)] + later, ascii_set(".,"))
 }

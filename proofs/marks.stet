@@ -82,10 +82,10 @@ proof fn in_worded_part(before: Reading, words: Vocabulary, options: Options) {
   spec unsigned = tokens.after_spaces(tokens.after_sign(before.rest))
   in_sign(before.rest)
   in_spaces(tokens.after_sign(before.rest))
-  in_numeral(unsigned, ".")
-  if tokens.first_numeral(unsigned, ".") is some((numeral, rest)) {
+  in_numeral(unsigned, grammar.points(words.marks))
+  if tokens.first_numeral(unsigned, grammar.points(words.marks)) is some((numeral, rest)) {
     if tokens.starts_with_byte(rest, ':') {
-      in_clock(before.at(rest), tokens.first_sign(before.rest), numeral, options)
+      in_clock(before.at(rest), tokens.first_sign(before.rest), numeral, words.marks, options)
     } else {
       spec after = tokens.after_word(tokens.after_spaces(rest))
       in_spaces(rest)
@@ -95,23 +95,23 @@ proof fn in_worded_part(before: Reading, words: Vocabulary, options: Options) {
   }
 }
 
-proof fn in_clock(before: Reading, sign: Sign, first: Numeral, options: Options) {
+proof fn in_clock(before: Reading, sign: Sign, first: Numeral, marks: Marks, options: Options) {
   require is_signed(before)
 
-  claim if grammar.clock(before, sign, first, options) is some(next) {
+  claim if grammar.clock(before, sign, first, marks, options) is some(next) {
     leads_to(before, next, options)
       and next.signs != :no_parts
       and (sign != :minus or next.signs.is_negative)
   }
 
-  in_fields([first], before.rest)
+  in_fields([first], before.rest, marks)
 }
 
-proof fn in_fields(fields: [Numeral], text: [u8]) {
+proof fn in_fields(fields: [Numeral], text: [u8], marks: Marks) {
   require fields.size <= 3
   decreases text.size
 
-  claim if grammar.clock_fields(fields, text) is some((all, rest)) {
+  claim if grammar.clock_fields(fields, text, marks) is some((all, rest)) {
     all.size <= 3
       and text.count_of(':') - rest.count_of(':') == all.size - fields.size
       and text.count_of('-') == rest.count_of('-')
@@ -119,9 +119,9 @@ proof fn in_fields(fields: [Numeral], text: [u8]) {
 
   if fields.size < 3
       and tokens.starts_with_byte(text, ':')
-      and tokens.first_numeral(text[1..], ".") is some((field, rest)) {
-    in_numeral(text[1..], ".")
-    in_fields(fields + [field], rest)
+      and tokens.first_numeral(text[1..], grammar.points(marks)) is some((field, rest)) {
+    in_numeral(text[1..], grammar.points(marks))
+    in_fields(fields + [field], rest, marks)
   }
 }
 

@@ -70,7 +70,7 @@ proof fn listing_is_read_from(
   spec later = listing.from(at + 1) + listing.ending(time)
   spec is_last = at + 1 == listing.terms.size
   spec rest = if is_last {
-    in_clock(time, listing.is_negative)
+    in_clock(time, listing.is_negative, listing.mark())
   } else {
     listing.item(at + 1) + (listing.from(at + 2) + listing.ending(time))
   }
@@ -80,7 +80,7 @@ proof fn listing_is_read_from(
     next_item_is_found(listing, at + 1, listing.from(at + 2) + listing.ending(time))
   } else if time.size > 0 {
     prove later == " " + rest
-    clock_starts_with_number(time, listing.is_negative)
+    clock_starts_with_number(time, listing.is_negative, listing.mark())
     gap_is_skipped(" ", rest, words)
   }
 
@@ -185,8 +185,9 @@ proof fn item_is_read(before: Reading, listing: Listing, at: Int, later: [u8], o
   word_has_its_meaning(listing, at)
   numeral_is_exact(term, 1)
   unit_word_is_read(before.at(named), listing.style == :worded, word, later, listing.words)
-  prove before.rest == minus(listing.has_minus(at)) + term.numeral(1).written() + named
-  number_is_read(listing.has_minus(at), term.numeral(1), named)
+  prove before.rest
+    == minus(listing.has_minus(at)) + term.numeral(1).written(listing.mark()) + named
+  number_is_read(listing.has_minus(at), term.numeral(1), named, listing.words.marks)
   prove after_part(before.signs, tokens.first_sign(before.rest)) == listing.signs_before(at + 1)
   prove if grammar.could_mean_months(word, listing.words) {
     not has_minutes_after_years(listing.terms)
@@ -213,18 +214,17 @@ proof fn word_has_its_meaning(listing: Listing, at: Int) {
   }
 }
 
-proof fn number_is_read(has_minus: Bool, numeral: Numeral, later: [u8]) {
-  require numeral.is_plain(), later.size > 0, later[0] is not '0'..='9' | '.'
+proof fn number_is_read(has_minus: Bool, numeral: Numeral, later: [u8], marks: Marks) {
+  require numeral.is_plain(), later.size > 0, later[0] is not '0'..='9' | '.' | ','
 
-  spec text = minus(has_minus) + numeral.written() + later
+  spec text = minus(has_minus) + numeral.written(marks.decimal) + later
   spec unsigned = tokens.after_spaces(tokens.after_sign(text))
 
   claim tokens.first_sign(text) == if has_minus { :minus } else { :bare }
-  claim tokens.first_numeral(unsigned, ".") == (numeral, later)
-  claim not tokens.starts_with_byte(unsigned, '.')
+  claim grammar.plain_numeral(unsigned, marks) == (numeral, later)
 
-  prove unsigned == numeral.written() + later
-  tokens.numeral_is_read(numeral, later, ".")
+  prove unsigned == numeral.written(marks.decimal) + later
+  tokens.numeral_is_read(numeral, marks.decimal, later, grammar.points(marks))
 }
 
 proof fn unit_word_is_read(

@@ -18,11 +18,12 @@ fn clock_units(has_three_fields: Bool, start: ClockStart?) -> List<Unit>? {
 }
 
 // Reads the rest of a clock, whose sign and first field began at `start`.
-fn Reader.read_clock(edit self, sign: Sign, first: Number, start: Size) fails ParseError {
+fn Reader.read_clock(edit self, sign: Sign, first: Number, marks: Marks, start: Size)
+    fails ParseError {
   proved require @is_past(start) and @scanner.rest.starts_with(":")
 
   spec before = (old self).reading()
-  spec expected = grammar.clock(before, sign, numeral_of(first), old @options)
+  spec expected = grammar.clock(before, sign, numeral_of(first), marks, old @options)
 
   claim @follows(expected, succeeds)
   claim if fails error { error.points_into(@scanner.text) }
@@ -31,15 +32,15 @@ fn Reader.read_clock(edit self, sign: Sign, first: Number, start: Size) fails Pa
   while @scanner.rest.starts_with(":") {
     invariant @reading() == before.at(@scanner.rest)
     invariant 1 <= fields.size <= 3 and (fields.size > 1 or @scanner.rest.starts_with(":"))
-    invariant grammar.clock_fields(fields.map(numeral_of), @scanner.rest)
-      == grammar.clock_fields([numeral_of(first)], before.rest)
+    invariant grammar.clock_fields(fields.map(numeral_of), @scanner.rest, marks)
+      == grammar.clock_fields([numeral_of(first)], before.rest, marks)
 
     if fields.size == 3 or fields.any(field => not field.fraction.is_empty()) {
       fail @error_ahead(:bad_clock)
     }
 
     _ = @scanner.next()
-    fields.push(@read_clock_field())
+    fields.push(@read_clock_field(marks, start))
   }
 
   @refuse_comma()
@@ -63,16 +64,19 @@ fn Reader.read_clock(edit self, sign: Sign, first: Number, start: Size) fails Pa
 }
 
 // A field after a colon has two digits, since 1:5 could be 1:05 or a mistyped 1:50.
-fn Reader.read_clock_field(edit self) -> Number fails ParseError {
-  spec found = tokens.first_numeral(old @scanner.rest, ".")
+fn Reader.read_clock_field(edit self, marks: Marks, clock_start: Size) -> Number fails ParseError {
+  proved require @is_past(clock_start)
 
-  claim succeeds == (found is some((field, _)) and field.whole.size == 2 and field.whole[0] <= '5')
+  spec found = grammar.clock_field(old @scanner.rest, marks)
+
+  claim succeeds == (found is not none)
   claim if succeeds { found == (numeral_of(result), @scanner.rest.bytes) }
   claim @reading() == (old self).reading().at(@scanner.rest)
   claim if fails error { error.points_into(@scanner.text) }
 
   start = @scanner.offset()
-  field = read_number(edit @scanner, ".") else fail @error_ahead(:expected_number)
+  field = read_number(edit @scanner, marks.decimal_set()) else fail @error_ahead(:expected_number)
+  @refuse_stray_mark(marks, clock_start)
   if field.whole is not ['0'..='5', _] { fail @error(:bad_clock, start) }
   field
 }

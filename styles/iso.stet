@@ -2,8 +2,6 @@
 
 part of reader
 
-const iso_points = ascii_set(".,")
-
 table iso_unit(letter: Char, is_after_t: Bool) -> Unit? {
   'y' | false => :year
   'm' | false => :month
@@ -62,12 +60,12 @@ fn Reader.read_iso_part(edit self, is_after_t: Bool, previous: Unit?) -> Unit fa
   sign = read_sign(edit @scanner)
 
   // Only the first number may start with its point, or PT1H,30M would have 0.3 minutes.
-  if previous is not none and is_before_digit(@scanner, iso_points) {
+  if previous is not none and is_before_digit(@scanner, either_mark) {
     fail @error_ahead(:expected_number)
   }
 
   // The standard makes a comma a decimal point, so inside a number it has one meaning.
-  number = read_number(edit @scanner, iso_points) else fail @error_ahead(:expected_number)
+  number = read_number(edit @scanner, either_mark) else fail @error_ahead(:expected_number)
   letter_start = @scanner.offset()
   missing = @error(:missing_unit, start)
   letter = @scanner.next() else fail missing

@@ -43,10 +43,16 @@ fn Reader.read_part(edit self, words: Vocabulary) fails ParseError {
   sign = read_sign(edit @scanner)
   @skip_spaces()
 
-  // Only the first number may start with its point, or "1 hr.30 min" would have 0.3 minutes.
-  if not is_first and @scanner.rest.starts_with(".") { fail @error_ahead(:expected_number) }
-  number = read_number(edit @scanner, ".") else fail @error_ahead(:expected_number)
-  if @scanner.rest.starts_with(":") { return @read_clock(sign, number, start) }
+  // Only the first number may start with its point, or "1 hr.30 min" would have 0.3 minutes. None
+  // may start with a comma.
+  marks = words.marks
+  if (not is_first or marks.decimal == :comma) and is_before_digit(@scanner, either_mark) {
+    fail @error_ahead(:expected_number)
+  }
+
+  number = read_number(edit @scanner, marks.decimal_set()) else fail @error_ahead(:expected_number)
+  @refuse_stray_mark(marks, start)
+  if @scanner.rest.starts_with(":") { return @read_clock(sign, number, marks, start) }
   @refuse_comma()
 
   // Zero is the same in every unit, so it doesn't need one.
@@ -57,6 +63,34 @@ fn Reader.read_part(edit self, words: Vocabulary) fails ParseError {
 
   // An abbreviation may end with a period.
   if not is_before_digit(@scanner, ".") { _ = @scanner.eat(".") }
+}
+
+// Checks that the number or the clock that began at `start` doesn't go on with another mark.
+fn Reader.refuse_stray_mark(self, marks: Marks, start: Size) fails ParseError {
+  proved require @is_past(start)
+
+  claim fails == (marks.are_strict() and tokens.starts_with_mark(@scanner.rest, either_mark))
+  claim if fails error { error.points_into(@scanner.text) }
+
+  if marks.are_strict() and is_before_digit(@scanner, either_mark) { fail @bad_number(start) }
+}
+
+// Blames all of the number or the clock that began at `start`, including what's still to be read.
+fn Reader.bad_number(self, start: Size) -> ParseError {
+  proved require @is_past(start)
+
+  claim result.points_into(@scanner.text)
+
+  var ahead = copy @scanner
+  while is_before_digit(ahead, ascii_set(".,:")) {
+    invariant has_advanced(ahead, @scanner)
+    decreases ahead.remaining()
+
+    _ = ahead.next()
+    ahead.skip_while(digits)
+  }
+
+  ParseError { problem: :bad_number, start, end: ahead.offset() }
 }
 
 // Some people write 1,500 for 1500, and others for 1.5.

@@ -1,5 +1,5 @@
 import random { Rng }
-import timespan { Options, PluralRule, Problem, Span, UnitWords, Vocabulary, english }
+import timespan { Marks, Options, PluralRule, Problem, Span, UnitWords, Vocabulary, english }
 
 pub const second = 1_000_000_000
 pub const minute = 60 * second
@@ -7,13 +7,25 @@ pub const hour = 60 * minute
 
 // Returns the months, days and nanoseconds of a text in English.
 pub fn counts(text: Str, options: Options = Options {}) -> (Int, Int, Int) {
-  span = timespan.parse(text, english, options)
+  counts_with(english, text, options)
+}
+
+pub fn counts_with(words: Vocabulary, text: Str, options: Options = Options {}) -> (Int, Int, Int) {
+  span = timespan.parse(text, words, options)
   (span.months, span.days, span.nanoseconds)
 }
 
 // Returns why a text is refused, and the text with brackets around the place.
 pub fn refusal(text: Str, options: Options = Options {}) -> (Problem, Text)? {
-  _ = timespan.parse(text, english, options) catch e {
+  refusal_with(english, text, options)
+}
+
+pub fn refusal_with(
+  words: Vocabulary,
+  text: Str,
+  options: Options = Options {},
+) -> (Problem, Text)? {
+  _ = timespan.parse(text, words, options) catch e {
     return (e.problem, "{text[..e.start]}[{text[e.start..e.end]}]{text[e.end..]}")
   }
 
@@ -41,6 +53,19 @@ pub fn german() -> Vocabulary {
   )
 }
 
+// This one has German's own way with numbers too.
+pub fn full_german() -> Vocabulary {
+  rows = [
+    UnitWords { unit: :month, short: "M", singular: "Monat", plural: "Monate" },
+    UnitWords { unit: :day, short: "T", singular: "Tag", plural: "Tage" },
+    UnitWords { unit: :hour, short: "Std", singular: "Stunde", plural: "Stunden" },
+    UnitWords { unit: :minute, short: "Min", singular: "Minute", plural: "Minuten" },
+    UnitWords { unit: :second, short: "s", singular: "Sekunde", plural: "Sekunden" },
+  ]
+
+  Vocabulary(rows, ["und"], Marks { decimal: :comma })
+}
+
 pub fn japanese() -> Vocabulary {
   Vocabulary([
     UnitWords { unit: :year, short: "年", singular: "年", plural: "年" },
@@ -66,5 +91,5 @@ pub fn polish(plural_rule: PluralRule = :polish) -> Vocabulary {
     UnitWords { unit: :second, short: "s", singular: "sekunda", plural: "sekund", few: "sekundy" },
   ]
 
-  Vocabulary(rows, ["i"], plural_rule)
+  Vocabulary(rows, ["i"], Marks { decimal: :comma }, plural_rule)
 }

@@ -20,9 +20,9 @@ test worded {
   :russian, 111_000 => "111 sekund"
   :czech, 4000      => "4 sekundy"
   :czech, 22_000    => "22 sekund"
-  :czech, 1500      => "1.5 sekundy"
+  :czech, 1500      => "1,5 sekundy"
   :french, 0        => "0 sekunda"
-  :french, 1500     => "1.5 sekunda"
+  :french, 1500     => "1,5 sekunda"
   :french, 2000     => "2 sekund"
   :french, -2000    => "-2 sekund"
   :english, 2000    => "2 sekund"
@@ -30,14 +30,14 @@ test worded {
 
 test "a row without a few word uses its plural" {
   span = Span(months: 22, days: 2, nanoseconds: 3 * second / 2)
-  expect timespan.print(span, :worded, polish()) == "22 miesiące, 2 dni i 1.5 sekundy"
+  expect timespan.print(span, :worded, polish()) == "22 miesiące, 2 dni i 1,5 sekundy"
 }
 
 fn ends_in(number: Str, endings: [Str]) -> Bool { endings.any(ending => number.ends_with(ending)) }
 
 // This goes by the characters that were printed, where the printer does arithmetic.
 fn word_after(number: Str, rule: PluralRule) -> Str {
-  whole = number.cut('.').0
+  whole = number.cut(',').0
   has_fraction = whole != number
   ends_in_few = ends_in(number, ["2", "3", "4"]) and not ends_in(number, ["12", "13", "14"])
   (is_singular, is_few) = match rule {

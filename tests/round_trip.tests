@@ -1,7 +1,7 @@
 import random { Rng }
 import timespan { Options, Span, Style, Unit, UnitWords, Vocabulary, english }
 import unicode
-import ./helpers { german, japanese, pick }
+import ./helpers { full_german, german, japanese, pick, polish }
 
 fn expect_reads_back(span: Span, words: Vocabulary, options: Options = Options {}) {
   for style in Style.all {
@@ -10,7 +10,9 @@ fn expect_reads_back(span: Span, words: Vocabulary, options: Options = Options {
 }
 
 test "any span reads back, whatever the options" (span: Span, options: Options) {
-  for words in [english, german(), japanese()] { expect_reads_back(span, words, options) }
+  for words in [english, german(), full_german(), japanese(), polish()] {
+    expect_reads_back(span, words, options)
+  }
 }
 
 // Generated counts are seldom round, so this one makes spans that have only a few of the units.
@@ -29,7 +31,9 @@ test "every choice of units reads back" {
 
 test "the largest spans read back" {
   end = each(Int.min_value(), Int.max_value())
-  for words in [english, german(), japanese()] { expect_reads_back(Span(end, end, end), words) }
+  for words in [english, german(), full_german(), japanese(), polish()] {
+    expect_reads_back(Span(end, end, end), words)
+  }
 }
 
 test "a span reads back with any of the units left out" (span: Span, left_out: Set<Unit>) {
