@@ -92,6 +92,12 @@ pub spec fn worded_part(before: Reading, words: Vocabulary, options: Options) ->
   is_first = before.signs == :no_parts
   sign = tokens.first_sign(before.rest)
   unsigned = tokens.after_spaces(tokens.after_sign(before.rest))
+  if words.marks.groups_thousands and starts_with_group(unsigned, words.marks) {
+    first = tokens.first_digits(unsigned)
+    (grouped, later) = try later_groups(first, unsigned[first.size..], words.marks)
+    return with_unit(before.at(later), sign, grouped, words, options)
+  }
+
   (numeral, rest) = try plain_numeral(unsigned, words.marks)
   if numeral.whole.size == 0 and not (is_first and words.marks.decimal == :point) { return none }
   if tokens.starts_with_byte(rest, ':') {
@@ -100,8 +106,22 @@ pub spec fn worded_part(before: Reading, words: Vocabulary, options: Options) ->
 
   if tokens.starts_with_mark(rest, ",") { return none }
   if is_first and is_zero(numeral) and tokens.is_blank(rest) { return before.at(rest) }
+  with_unit(before.at(rest), sign, numeral, words, options)
+}
 
-  (unit, named) = try unit_word(before.at(rest), words)
+// The rest of a part, after its sign and its number.
+pub spec fn with_unit(
+  before: Reading,
+  sign: Sign,
+  numeral: Numeral,
+  words: Vocabulary,
+  options: Options,
+) -> Reading? {
+  claim if result is some(after) {
+    after.rest.size <= before.rest.size and before.parts.is_prefix_of(after.parts)
+  }
+
+  (unit, named) = try unit_word(before, words)
   after = (try named.signed(sign)).with_part(numeral, unit, options)
   has_period =
     tokens.starts_with_byte(after.rest, '.') and not tokens.starts_with_mark(after.rest, ".")
@@ -116,6 +136,28 @@ pub spec fn plain_numeral(text: [u8], marks: Marks) -> (Numeral, [u8])? {
   (numeral, rest) = try tokens.first_numeral(text, points(marks))
   if marks != Marks {} and tokens.starts_with_mark(rest, ascii_set(".,")) { return none }
   (numeral, rest)
+}
+
+pub spec fn starts_with_group(text: [u8], marks: Marks) -> Bool {
+  size = tokens.first_digits(text).size
+  1 <= size <= 3 and text[0] != '0' and tokens.starts_with_mark(text[size..], separators(marks))
+}
+
+// Returns all of a number with groups, given its digits up to a separator, and what follows it.
+pub spec fn later_groups(digits: [u8], text: [u8], marks: Marks) -> (Numeral, [u8])? {
+  decreases text.size
+  claim if result is some((_, rest)) { rest.size < text.size }
+
+  if not tokens.starts_with_mark(text, separators(marks)) { return none }
+  (group, rest) = try tokens.first_numeral(text[1..], points(marks))
+  if group.whole.size != 3 { return none }
+  numeral = Numeral { ..group, whole: digits + group.whole }
+  if not tokens.starts_with_mark(rest, ascii_set(".,:")) { return (numeral, rest) }
+  if group.fraction.size > 0 { none } else { later_groups(numeral.whole, rest, marks) }
+}
+
+pub spec fn separators(marks: Marks) -> AsciiSet {
+  if marks.decimal == :comma { "." } else { "," }
 }
 
 pub spec fn points(marks: Marks) -> AsciiSet {

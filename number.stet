@@ -9,7 +9,7 @@ pub const max_magnitude: i128 = 0x8000_0000_0000_0000
 // The limit keeps ten times a factor inside an Int.
 pub type Factor = Int where 1 <= it <= 100_000_000_000_000_000
 
-fn is_digits(bytes: [u8]) -> Bool { bytes.all(byte => '0' <= byte <= '9') }
+pub fn is_digits(bytes: [u8]) -> Bool { bytes.all(byte => '0' <= byte <= '9') }
 
 pub fn Number.is_zero(self) -> Bool {
   @whole.all(digit => digit == '0') and @fraction.all(digit => digit == '0')

@@ -1,13 +1,13 @@
 // Reads text from left to right, and stops at its first fault. This file has what all the styles
 // share.
 
-part styles/clock, styles/iso, styles/worded
+part styles/clock, styles/iso, styles/numbers, styles/worded
 
 import scan
 import ./grammar { Reading }
 import ./marks { Marks, either_mark }
-import ./number { Number }
-import ./parts { have_sign, is_duration, is_total_of, numeral_of }
+import ./number { Number, is_digits }
+import ./parts { Numeral, have_sign, is_duration, is_total_of, numeral_of }
 import ./problem { ParseError, Problem }
 import ./signs { Sign, Signs, after_part }
 import ./span { Span, Unit }

@@ -105,6 +105,9 @@ pub fn Vocabulary.new(
   Vocabulary { rows: by_unit, joiner: joiners.first(), marks, plural_rule, meanings }
 }
 
+// Returns the same table with other marks.
+pub fn Vocabulary.with_marks(self, marks: Marks) -> Vocabulary { Vocabulary { ..self, marks } }
+
 fn define_all(edit meanings: Map<Text, Meaning>, words: [Text], meaning: Meaning)
     fails VocabularyError {
   claim keeps(meanings, old meanings)

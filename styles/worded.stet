@@ -51,54 +51,37 @@ fn Reader.read_part(edit self, words: Vocabulary) fails ParseError {
   }
 
   number = read_number(edit @scanner, marks.decimal_set()) else fail @error_ahead(:expected_number)
+  if @is_after_first_group(number, marks) {
+    (whole, fraction) = @read_groups(number, marks, start)
+    return @add_with_unit(sign, Number { whole, fraction }, words, start)
+  }
+
   @refuse_stray_mark(marks, start)
   if @scanner.rest.starts_with(":") { return @read_clock(sign, number, marks, start) }
   @refuse_comma()
 
   // Zero is the same in every unit, so it doesn't need one.
   if is_first and number.is_zero() and @is_at_end() { return }
+  @add_with_unit(sign, number, words, start)
+}
+
+// Reads the rest of a part, whose sign and number began at `start`, and adds it.
+fn Reader.add_with_unit(edit self, sign: Sign, number: Number, words: Vocabulary, start: Size)
+    fails ParseError {
+  proved require @is_past(start)
+
+  spec expected =
+    grammar.with_unit((old self).reading(), sign, numeral_of(number), words, old @options)
+
+  claim @follows(expected, succeeds)
+  claim if fails error { error.points_into(@scanner.text) }
+
   unit = @read_unit(words, start)
   @apply_sign(sign, start)
   @add(number, unit, start)
 
   // An abbreviation may end with a period.
   if not is_before_digit(@scanner, ".") { _ = @scanner.eat(".") }
-}
-
-// Checks that the number or the clock that began at `start` doesn't go on with another mark.
-fn Reader.refuse_stray_mark(self, marks: Marks, start: Size) fails ParseError {
-  proved require @is_past(start)
-
-  claim fails == (marks.are_strict() and tokens.starts_with_mark(@scanner.rest, either_mark))
-  claim if fails error { error.points_into(@scanner.text) }
-
-  if marks.are_strict() and is_before_digit(@scanner, either_mark) { fail @bad_number(start) }
-}
-
-// Blames all of the number or the clock that began at `start`, including what's still to be read.
-fn Reader.bad_number(self, start: Size) -> ParseError {
-  proved require @is_past(start)
-
-  claim result.points_into(@scanner.text)
-
-  var ahead = copy @scanner
-  while is_before_digit(ahead, ascii_set(".,:")) {
-    invariant has_advanced(ahead, @scanner)
-    decreases ahead.remaining()
-
-    _ = ahead.next()
-    ahead.skip_while(digits)
-  }
-
-  ParseError { problem: :bad_number, start, end: ahead.offset() }
-}
-
-// Some people write 1,500 for 1500, and others for 1.5.
-fn Reader.refuse_comma(self) fails ParseError {
-  claim fails == tokens.starts_with_mark(@scanner.rest, ",")
-  claim if fails error { error.points_into(@scanner.text) }
-
-  if is_before_digit(@scanner, ",") { fail @error_ahead(:ambiguous_comma) }
 }
 
 // Reads the unit of the number that began at `start`.

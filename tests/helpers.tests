@@ -63,7 +63,7 @@ pub fn full_german() -> Vocabulary {
     UnitWords { unit: :second, short: "s", singular: "Sekunde", plural: "Sekunden" },
   ]
 
-  Vocabulary(rows, ["und"], Marks { decimal: :comma })
+  Vocabulary(rows, ["und"], Marks { decimal: :comma, groups_thousands: true })
 }
 
 pub fn japanese() -> Vocabulary {

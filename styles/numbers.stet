@@ -1,0 +1,87 @@
+// Reads a number's groups of thousands, and refuses the marks that a table has no place for.
+
+part of reader
+
+const marks_and_colon = ascii_set(".,:")
+
+// Whether the number that was just read is the first group of a longer one.
+fn Reader.is_after_first_group(self, number: Number, marks: Marks) -> Bool {
+  marks.groups_thousands
+    and number.whole is ['1'..='9', ..]
+    and number.whole.size <= 3
+    and number.fraction.is_empty()
+    and is_before_digit(@scanner, either_mark)
+}
+
+// Reads the later groups of the number that began at `start`. Returns the digits of all its groups,
+// and those of its fraction.
+fn Reader.read_groups(edit self, first: Number, marks: Marks, start: Size) -> (List<u8>, [u8])
+    fails ParseError {
+  proved require @is_past(start)
+    and tokens.starts_with_mark(@scanner.rest, grammar.separators(marks))
+
+  spec found = grammar.later_groups(first.whole, old @scanner.rest, marks)
+
+  claim succeeds == (found is not none)
+  claim if succeeds {
+    found == (Numeral { whole: result.0, fraction: result.1 }, @scanner.rest.bytes)
+  }
+
+  claim if succeeds { is_digits(result.0) and is_digits(result.1) }
+  claim @reading() == (old self).reading().at(@scanner.rest)
+  claim if fails error { error.points_into(@scanner.text) }
+
+  var whole = copy first.whole
+  loop {
+    invariant @continues(old self) and @reading() == (old self).reading().at(@scanner.rest)
+    invariant tokens.starts_with_mark(@scanner.rest, grammar.separators(marks)) and is_digits(whole)
+    invariant grammar.later_groups(whole, @scanner.rest, marks) == found
+    decreases @scanner.remaining()
+
+    // A decimal mark would have been read with the group before it, so this is the other one.
+    _ = @scanner.next()
+    group = read_number(edit @scanner, marks.decimal_set()) else never
+    if group.whole.size != 3 { fail @bad_number(start) }
+    whole.extend(group.whole)
+    if not is_before_digit(@scanner, marks_and_colon) { return (whole, group.fraction) }
+
+    // Fractions and clocks have no groups.
+    if not group.fraction.is_empty() or @scanner.rest.starts_with(":") { fail @bad_number(start) }
+  }
+}
+
+// Checks that the number or the clock that began at `start` doesn't go on with another mark.
+fn Reader.refuse_stray_mark(self, marks: Marks, start: Size) fails ParseError {
+  proved require @is_past(start)
+
+  claim fails == (marks.are_strict() and tokens.starts_with_mark(@scanner.rest, either_mark))
+  claim if fails error { error.points_into(@scanner.text) }
+
+  if marks.are_strict() and is_before_digit(@scanner, either_mark) { fail @bad_number(start) }
+}
+
+// Blames all of the number or the clock that began at `start`, including what's still to be read.
+fn Reader.bad_number(self, start: Size) -> ParseError {
+  proved require @is_past(start)
+
+  claim result.points_into(@scanner.text)
+
+  var ahead = copy @scanner
+  while is_before_digit(ahead, marks_and_colon) {
+    invariant has_advanced(ahead, @scanner)
+    decreases ahead.remaining()
+
+    _ = ahead.next()
+    ahead.skip_while(digits)
+  }
+
+  ParseError { problem: :bad_number, start, end: ahead.offset() }
+}
+
+// Some people write 1,500 for 1500, and others for 1.5.
+fn Reader.refuse_comma(self) fails ParseError {
+  claim fails == tokens.starts_with_mark(@scanner.rest, ",")
+  claim if fails error { error.points_into(@scanner.text) }
+
+  if is_before_digit(@scanner, ",") { fail @error_ahead(:ambiguous_comma) }
+}
