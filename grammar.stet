@@ -21,8 +21,11 @@ pub spec data Reading {
 // Returns none if the text is malformed or ambiguous, or has mixed signs.
 pub spec fn parts_in(text: [u8], words: Vocabulary, options: Options) -> List<Part>? {
   start = first_reading(tokens.after_spaces(text))
-  end = if is_iso(start.rest) { try iso(start, options) } else { try worded(start, words, options) }
-  end.parts
+  if is_iso(start.rest) and not starts_with_one(start.rest, words) {
+    (try iso(start, options)).parts
+  } else {
+    (try worded(start, true, words, options)).parts
+  }
 }
 
 pub spec fn first_reading(text: [u8]) -> Reading {
@@ -43,16 +46,27 @@ pub spec fn Reading.with_part(self, numeral: Numeral, unit: Unit, options: Optio
 
 // ## The compact and worded styles
 
-pub spec fn worded(before: Reading, words: Vocabulary, options: Options) -> Reading? {
+// With `allows_one`, the next part may have a word for one in place of its number.
+pub spec fn worded(
+  before: Reading,
+  allows_one: Bool,
+  words: Vocabulary,
+  options: Options,
+) -> Reading? {
   decreases before.rest.size
   claim if result is some(after) { before.parts.is_prefix_of(after.parts) }
 
-  next = try worded_part(before, words, options)
+  next = try worded_part(before, allows_one, words, options)
   if tokens.is_blank(next.rest) {
     return if could_have_months(next) { none } else { next }
   }
 
-  worded(next.at(after_separator(next.rest, words)), words, options)
+  worded(
+    next.at(after_separator(next.rest, words)),
+    has_separator(next.rest, words),
+    words,
+    options,
+  )
 }
 
 pub spec fn could_have_months(reading: Reading) -> Bool {
@@ -77,12 +91,35 @@ pub spec fn after_separator(text: [u8], words: Vocabulary) -> [u8] {
 
   var rest = tokens.after_spaces(text)
   if tokens.starts_with_byte(rest, ',') { rest = tokens.after_spaces(rest[1..]) }
-  if meaning(tokens.first_word(rest), words) == :joiner { rest = tokens.after_word(rest) }
+  if starts_with(rest, :joiner, words) { rest = tokens.after_word(rest) }
   tokens.after_spaces(rest)
 }
 
+pub spec fn has_separator(text: [u8], words: Vocabulary) -> Bool {
+  rest = tokens.after_spaces(text)
+  tokens.starts_with_byte(rest, ',') or starts_with(rest, :joiner, words)
+}
+
+// Whether the text starts with a word that has this meaning.
+pub spec fn starts_with(text: [u8], wanted: Meaning, words: Vocabulary) -> Bool {
+  tokens.first_word(text).size > 0 and meaning(tokens.first_word(text), words) == wanted
+}
+
+// Whether the text starts with any sign, a word for one and a space.
+pub spec fn starts_with_one(text: [u8], words: Vocabulary) -> Bool {
+  unsigned = tokens.after_sign(text)
+  starts_with(unsigned, :one, words)
+    and tokens.first_char(tokens.after_word(unsigned)) is some(next)
+    and next.is_space()
+}
+
 // A sign, and then a clock, a number with its word, or a zero that's the whole duration.
-pub spec fn worded_part(before: Reading, words: Vocabulary, options: Options) -> Reading? {
+pub spec fn worded_part(
+  before: Reading,
+  allows_one: Bool,
+  words: Vocabulary,
+  options: Options,
+) -> Reading? {
   opaque
 
   claim if result is some(after) {
@@ -92,6 +129,12 @@ pub spec fn worded_part(before: Reading, words: Vocabulary, options: Options) ->
   is_first = before.signs == :no_parts
   sign = tokens.first_sign(before.rest)
   unsigned = tokens.after_spaces(tokens.after_sign(before.rest))
+  if starts_with(unsigned, :one, words) {
+    if not allows_one { return none }
+    one = Numeral { whole: "1", fraction: [] }
+    return with_unit(before.at(tokens.after_word(unsigned)), sign, one, words, options)
+  }
+
   if words.marks.groups_thousands and starts_with_group(unsigned, words.marks) {
     first = tokens.first_digits(unsigned)
     (grouped, later) = try later_groups(first, unsigned[first.size..], words.marks)

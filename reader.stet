@@ -13,7 +13,7 @@ import ./signs { Sign, Signs, after_part }
 import ./span { Span, Unit }
 import ./tally { Tally }
 import ./tokens
-import ./vocabulary { Vocabulary, is_word_char }
+import ./vocabulary { Meaning, Vocabulary, is_word_char }
 
 const digits = ascii_set("0123456789")
 
@@ -79,7 +79,7 @@ pub fn read(text: Str, words: Vocabulary, options: Options) -> Span fails ParseE
 
   var reader = Reader { scanner: scan.new(text), options }
   reader.skip_spaces()
-  if reader.is_before_iso() { reader.read_iso() } else { reader.read_worded(words) }
+  if reader.is_before_iso(words) { reader.read_iso() } else { reader.read_worded(words) }
   reader.tally.span
 }
 

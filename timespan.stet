@@ -63,7 +63,7 @@ pub fn print(duration: Span, style: Style, words: Vocabulary) -> Text {
   printer.print(duration, style, words)
 }
 
-// The usual English words and abbreviations, joined by "and".
+// The usual English words and abbreviations, joined by "and", with "a", "an" and "one" for 1.
 pub const english: Vocabulary = vocabulary.english
 
 // Returns the rows of `english`, for an application that wants to add words or drop units.

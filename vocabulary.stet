@@ -26,7 +26,7 @@ internal fn UnitWords.in_form(self, form: Form) -> Str {
   }
 }
 
-pub type Meaning = unit(Unit) | joiner
+pub type Meaning = unit(Unit) | joiner | one
 
 pub type Vocabulary {
   rows: Map<Unit, UnitWords>,
@@ -77,12 +77,14 @@ VocabularyError is Shown {
 // With these three, any span can be printed. A time under a second is a fraction of one.
 const needed_units: List<Unit> = [:month, :day, :second]
 
-// Checks a table. Joiners are the words that may stand between two parts, such as "and".
+// Checks a table. Joiners are the words that may stand between two parts, such as "and". Words for
+// one are read as the number 1, as in "an hour", and are never printed.
 pub fn Vocabulary.new(
   rows: [UnitWords],
   joiners: [Text] = [],
   marks: Marks = Marks {},
   plural_rule: PluralRule = :english,
+  words_for_one: [Text] = [],
 ) -> Vocabulary fails VocabularyError {
   var by_unit = Map<Unit, UnitWords>(), meanings = Map<Text, Meaning>()
   for row in rows {
@@ -96,6 +98,7 @@ pub fn Vocabulary.new(
   }
 
   define_all(edit meanings, joiners, :joiner)
+  define_all(edit meanings, words_for_one, :one)
   prove every unit, row in by_unit { defines_row(meanings, row, unit) }
 
   if needed_units.first_where(unit => not by_unit.has(unit)) is some(unit) {
@@ -200,4 +203,8 @@ fn english_row(unit: Unit, short: Str, take others: List<Text>) -> UnitWords {
   UnitWords { unit, short, singular: unit.name, plural: "{unit.name}s", others }
 }
 
-pub const english: Vocabulary = Vocabulary(english_rows(), ["and"]) catch e { panic("{e}") }
+pub const english: Vocabulary = Vocabulary(english_rows(), ["and"], words_for_one: [
+  "a", "A", "an", "An", "one",
+]) catch e {
+  panic("{e}")
+}

@@ -83,3 +83,18 @@ test "a few word is matched and checked like the row's other words" {
   expect english_with_few("", :second) fails :not_a_word("")
   expect english_with_few("sek.", :second) fails :not_a_word("sek.")
 }
+
+test "a word for one is checked like the other words" {
+  rows = english_rows()
+  expect Vocabulary(rows, ["and"], words_for_one: ["AND"]) fails :two_meanings("AND")
+  expect Vocabulary(rows, words_for_one: ["a", "a"]) succeeds
+  word = each("", "1", "one and", "a.")
+  expect Vocabulary(rows, words_for_one: [word]) fails :not_a_word(word)
+}
+
+test "a word for one can't be a unit too" {
+  var rows = english_rows()
+  rows[Int(Unit.year)].others.push("an")
+  expect Vocabulary(rows, words_for_one: ["an"]) fails :two_meanings("an")
+  expect Vocabulary(rows).meaning("an") == :unit(:year)
+}

@@ -17,14 +17,20 @@ proof fn clock_starts_with_number(time: [Term], is_negative: Bool, mark: Decimal
   claim starts_with_number(in_clock(time, is_negative, mark))
 }
 
-proof fn clock_ends_listing(before: Reading, listing: Listing, time: [Term], options: Options) {
+proof fn clock_ends_listing(
+  before: Reading,
+  allows_one: Bool,
+  listing: Listing,
+  time: [Term],
+  options: Options,
+) {
   require listing.style == :clock, is_clock(time), listing.is_read_to(before, listing.terms.size)
   require before.rest == in_clock(time, listing.is_negative, listing.mark()),
     are_ordered(listing.terms + time)
 
   spec is_negative = listing.is_negative
 
-  claim grammar.worded(before, listing.words, options) is some(end)
+  claim grammar.worded(before, allows_one, listing.words, options) is some(end)
     and are_read_from(end.parts, listing.terms + time, is_negative)
 
   spec fields = [time[0].numeral(1), time[1].numeral(2), time[2].numeral(2)]

@@ -48,34 +48,40 @@ proof fn in_text(text: [u8], words: Vocabulary, options: Options) {
 
   spec start = grammar.first_reading(tokens.after_spaces(text))
   in_spaces(text)
-  if grammar.is_iso(start.rest) {
+  if grammar.is_iso(start.rest) and not grammar.starts_with_one(start.rest, words) {
     in_iso(start, options)
     if grammar.iso(start, options) is some(end) { in_spaces(end.rest) }
   } else {
-    in_worded(start, words, options)
-    if grammar.worded(start, words, options) is some(end) { in_spaces(end.rest) }
+    in_worded(start, true, words, options)
+    if grammar.worded(start, true, words, options) is some(end) { in_spaces(end.rest) }
   }
 }
 
-proof fn in_worded(before: Reading, words: Vocabulary, options: Options) {
+proof fn in_worded(before: Reading, allows_one: Bool, words: Vocabulary, options: Options) {
   require is_signed(before)
   decreases before.rest.size
 
-  claim if grammar.worded(before, words, options) is some(end) {
+  claim if grammar.worded(before, allows_one, words, options) is some(end) {
     leads_to(before, end, options) and tokens.is_blank(end.rest)
   }
 
-  in_worded_part(before, words, options)
-  if grammar.worded_part(before, words, options) is some(next) and not tokens.is_blank(next.rest) {
+  in_worded_part(before, allows_one, words, options)
+  if grammar.worded_part(before, allows_one, words, options) is some(next)
+      and not tokens.is_blank(next.rest) {
     in_separator(next.rest, words)
-    in_worded(next.at(grammar.after_separator(next.rest, words)), words, options)
+    in_worded(
+      next.at(grammar.after_separator(next.rest, words)),
+      grammar.has_separator(next.rest, words),
+      words,
+      options,
+    )
   }
 }
 
-proof fn in_worded_part(before: Reading, words: Vocabulary, options: Options) {
+proof fn in_worded_part(before: Reading, allows_one: Bool, words: Vocabulary, options: Options) {
   require is_signed(before)
 
-  claim if grammar.worded_part(before, words, options) is some(next) {
+  claim if grammar.worded_part(before, allows_one, words, options) is some(next) {
     leads_to(before, next, options)
   }
 

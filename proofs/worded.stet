@@ -19,12 +19,12 @@ pub proof fn listing_spells(listing: Listing, time: [Term], span: Span) {
   number_is_not_iso(text)
   prove every options: Options { spells_with(text, span, words, options) } by {
     if listing.terms.size > 0 {
-      listing_is_read_from(start, listing, 0, time, options)
+      listing_is_read_from(start, true, listing, 0, time, options)
     } else {
-      clock_ends_listing(start, listing, time, options)
+      clock_ends_listing(start, true, listing, time, options)
     }
 
-    if grammar.worded(start, words, options) is some(end) {
+    if grammar.worded(start, true, words, options) is some(end) {
       terms_add_up(end.parts, listing.terms + time, span)
     }
   }
@@ -51,6 +51,7 @@ spec fn has_minutes_after_years(terms: [Term]) -> Bool {
 
 proof fn listing_is_read_from(
   before: Reading,
+  allows_one: Bool,
   listing: Listing,
   at: Int,
   time: [Term],
@@ -64,7 +65,7 @@ proof fn listing_is_read_from(
 
   spec words = listing.words
 
-  claim grammar.worded(before, words, options) is some(end)
+  claim grammar.worded(before, allows_one, words, options) is some(end)
     and are_read_from(end.parts, listing.terms + time, listing.is_negative)
 
   spec later = listing.from(at + 1) + listing.ending(time)
@@ -84,18 +85,20 @@ proof fn listing_is_read_from(
     gap_is_skipped(" ", rest, words)
   }
 
-  item_is_read(before, listing, at, later, options)
-  if grammar.worded_part(before, words, options) is some(next) {
+  item_is_read(before, allows_one, listing, at, later, options)
+  if grammar.worded_part(before, allows_one, words, options) is some(next) {
     if is_last and time.size == 0 {
       prove listing.terms[..at + 1] == listing.terms + time
       doubt_is_harmless(next, listing.terms, listing.is_negative)
     } else {
+      spec is_separated = grammar.has_separator(next.rest, words)
       prove grammar.after_separator(next.rest, words) == rest and not tokens.is_blank(next.rest)
-      prove grammar.worded(before, words, options) == grammar.worded(next.at(rest), words, options)
+      prove grammar.worded(before, allows_one, words, options)
+        == grammar.worded(next.at(rest), is_separated, words, options)
       if is_last {
-        clock_ends_listing(next.at(rest), listing, time, options)
+        clock_ends_listing(next.at(rest), is_separated, listing, time, options)
       } else {
-        listing_is_read_from(next.at(rest), listing, at + 1, time, options)
+        listing_is_read_from(next.at(rest), is_separated, listing, at + 1, time, options)
       }
     }
   }
@@ -169,13 +172,20 @@ proof fn space_is_skipped(text: [u8]) {
 
 // ## One item
 
-proof fn item_is_read(before: Reading, listing: Listing, at: Int, later: [u8], options: Options) {
+proof fn item_is_read(
+  before: Reading,
+  allows_one: Bool,
+  listing: Listing,
+  at: Int,
+  later: [u8],
+  options: Options,
+) {
   require 0 <= at < listing.terms.size, are_ordered(listing.terms), listing.is_clear()
   require before.rest == listing.item(at) + later,
     can_follow_word(later),
     listing.is_read_to(before, at)
 
-  claim grammar.worded_part(before, listing.words, options) is some(next)
+  claim grammar.worded_part(before, allows_one, listing.words, options) is some(next)
     and next.rest == later
     and listing.is_read_to(next, at + 1)
 
@@ -199,7 +209,7 @@ proof fn item_is_read(before: Reading, listing: Listing, at: Int, later: [u8], o
       term.unit,
       options,
     )
-    prove grammar.worded_part(before, listing.words, options) == next
+    prove grammar.worded_part(before, allows_one, listing.words, options) == next
     prove are_read_from(next.parts, listing.terms[..at + 1], listing.is_negative)
   }
 }

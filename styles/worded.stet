@@ -4,20 +4,23 @@
 part of reader
 
 fn Reader.read_worded(edit self, words: Vocabulary) fails ParseError {
-  spec expected = grammar.worded((old self).reading(), words, old @options)
+  spec expected = grammar.worded((old self).reading(), true, words, old @options)
 
   claim @follows(expected, succeeds)
   claim if fails error { error.points_into(@scanner.text) }
 
+  var allows_one = true
   loop {
     invariant @continues(old self)
-    invariant grammar.worded(@reading(), words, @options) == expected
+    invariant grammar.worded(@reading(), allows_one, words, @options) == expected
     decreases @scanner.remaining()
 
-    proof stays_sound(grammar.worded_part(@reading(), words, @options), expected)
-    @read_part(words)
+    proof stays_sound(grammar.worded_part(@reading(), allows_one, words, @options), expected)
+    @read_part(allows_one, words)
     if @is_at_end() { break }
-    @skip_separator(words)
+
+    // Without a comma or a joiner, a word for one makes a rate, as in "8 hours a day".
+    allows_one = @skip_separator(words)
   }
 
   if @doubtful_minutes is some(error) and minutes_could_be_months(@tally.units) { fail error }
@@ -33,9 +36,9 @@ fn minutes_could_be_months(units: [Unit]) -> Bool {
     or units[at..].has(:year)
 }
 
-fn Reader.read_part(edit self, words: Vocabulary) fails ParseError {
+fn Reader.read_part(edit self, allows_one: Bool, words: Vocabulary) fails ParseError {
   claim if succeeds { @scanner.remaining() < old @scanner.remaining() }
-  claim @follows(grammar.worded_part((old self).reading(), words, @options), succeeds)
+  claim @follows(grammar.worded_part((old self).reading(), allows_one, words, @options), succeeds)
   claim if fails error { error.points_into(@scanner.text) }
 
   is_first = @signs == :no_parts
@@ -50,7 +53,11 @@ fn Reader.read_part(edit self, words: Vocabulary) fails ParseError {
     fail @error_ahead(:expected_number)
   }
 
-  number = read_number(edit @scanner, marks.decimal_set()) else fail @error_ahead(:expected_number)
+  number = read_number(edit @scanner, marks.decimal_set()) else {
+    if not (allows_one and @eat_word(:one, words)) { fail @error_ahead(:expected_number) }
+    return @add_with_unit(sign, Number { whole: "1".bytes }, words, start)
+  }
+
   if @is_after_first_group(number, marks) {
     (whole, fraction) = @read_groups(number, marks, start)
     return @add_with_unit(sign, Number { whole, fraction }, words, start)
@@ -103,17 +110,34 @@ fn Reader.read_unit(edit self, words: Vocabulary, start: Size) -> Unit fails Par
   match words.meaning(word) {
     some(:unit(unit)) => unit
     some(:joiner) => fail missing
-    none => fail @error(:unknown_unit, word_start)
+    some(:one) | none => fail @error(:unknown_unit, word_start)
   }
 }
 
-// Between two parts there may be a comma, a joiner, both or neither.
-fn Reader.skip_separator(edit self, words: Vocabulary) {
+// Between two parts there may be a comma, a joiner, both or neither. Returns whether there was
+// either.
+fn Reader.skip_separator(edit self, words: Vocabulary) -> Bool {
+  claim result == grammar.has_separator(old @scanner.rest, words)
   claim @reading() == (old self).reading().at(grammar.after_separator(old @scanner.rest, words))
 
   @skip_spaces()
-  if @scanner.eat(",") { @skip_spaces() }
-  var ahead = copy @scanner
-  if words.meaning(read_word(edit ahead)) == :joiner { @scanner = ahead }
+  has_comma = @scanner.eat(",")
+  if has_comma { @skip_spaces() }
+  has_joiner = @eat_word(:joiner, words)
   @skip_spaces()
+  has_comma or has_joiner
+}
+
+// Consumes the next word if it has this meaning, and returns whether it did.
+fn Reader.eat_word(edit self, meaning: Meaning, words: Vocabulary) -> Bool {
+  spec text = (old @scanner.rest).bytes
+
+  claim result == grammar.starts_with(text, meaning, words)
+  claim @reading() == (old self).reading().at(if result { tokens.after_word(text) } else { text })
+
+  var ahead = copy @scanner
+  word = read_word(edit ahead)
+  if word.is_empty() or words.meaning(word) != meaning { return false }
+  @scanner = ahead
+  true
 }

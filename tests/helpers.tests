@@ -63,7 +63,9 @@ pub fn full_german() -> Vocabulary {
     UnitWords { unit: :second, short: "s", singular: "Sekunde", plural: "Sekunden" },
   ]
 
-  Vocabulary(rows, ["und"], Marks { decimal: :comma, groups_thousands: true })
+  Vocabulary(rows, ["und"], Marks { decimal: :comma, groups_thousands: true }, words_for_one: [
+    "ein", "eine",
+  ])
 }
 
 pub fn japanese() -> Vocabulary {
