@@ -2,7 +2,7 @@
 
 import big { Integer, Nat }
 import random { Rng }
-import timespan { ClockStart, Options, Style, english }
+import timespan { ClockStart, DecimalMark, Marks, Options, Style, Vocabulary, english }
 import ./helpers { pick }
 
 table Word     | spelling: Str | unit: Str     | count: Int | size: u64 {
@@ -55,6 +55,18 @@ fn Number.written(self, width: Int = 1, point: Str = ".") -> Text {
   if @places == 0 { padded } else { "{padded[..at]}{point}{padded[at..]}" }
 }
 
+// Puts a separator between each three digits of the whole part, counting from its end.
+fn Number.grouped(self, point: Str, separator: Str) -> Text {
+  (whole, fraction) = @written().cut('.')
+  var text = ""
+  for at, digit in whole.char_list() {
+    if at > 0 and (whole.size - at) % 3 == 0 { text += separator }
+    text += "{digit}"
+  }
+
+  if fraction is some(digits) { text + point + digits } else { text }
+}
+
 fn Number.scale(self) -> u64 { u64(Int(10).pow(@places)) }
 
 data Clock { first: u64, middle: UnderSixty?, last: Number }
@@ -66,7 +78,22 @@ fn Clock.fields(self) -> List<Number> {
   fields + [Number { ..@last, digits: @last.digits % (60 * @last.scale()) }]
 }
 
-type Body = amount(Number, Word) | clock(Clock)
+type Body = amount(Number, Word) | grouped(Number, Word) | one(Word) | clock(Clock)
+
+// What comes between the sign and the unit's word.
+fn Body.number(self, point: Str, separator: Str) -> Text {
+  match self {
+    :amount(number, _) => number.written(point: point)
+    :grouped(number, _) => number.grouped(point, separator)
+    :one(_) => "one "
+    :clock(clock) => {
+      fields = clock.fields()
+      var text = fields[0].written()
+      for field in fields[1..] { text += ":" + field.written(2, point) }
+      text
+    }
+  }
+}
 
 data Part { gap: Gap, sign: Sign, body: Body }
 data IsoPart { sign: Sign, number: Number, has_comma: Bool, letter: Letter }
@@ -146,49 +173,82 @@ fn Model.add_clock(edit self, sign: Sign, fields: [Number]) {
   for at, field in fields { @add(field, words[at]) }
 }
 
+fn Model.add_part(edit self, part: Part) {
+  (number, word) = match part.body {
+    :amount(amount, unit) | :grouped(amount, unit) => (amount, unit)
+    :one(unit) => (Number { digits: 1 }, unit)
+    :clock(clock) => return @add_clock(part.sign, clock.fields())
+  }
+
+  @sign(part.sign, first_covers_all: true)
+  @add(number, word)
+}
+
 // ## Comparing
 // These two compare the text after each of its parts, and return the last outcome.
 
-fn compare_worded(parts: [Part], options: Options) -> Text {
+fn compare_worded(parts: [Part], marks: Marks, options: Options) -> Text {
+  words = english.with_marks(marks)
+  (point, separator) = if marks.decimal == :point { (".", ",") } else { (",", ".") }
   var model = Model { options }, text = "", expected = "", doubtful_m: Text? = none
   for at, part in parts {
     if at > 0 { text += part.gap.spelling }
 
     // Without a gap, the next number would run into a clock's last field.
     if text.bytes.last()?.is_digit() == true and part.sign == :bare { text += " " }
+    if at > 0 and part.gap == :nothing and part.body is :one(_) { text += " " }
     start = text.size
     text += part.sign.spelling
-    match part.body {
-      :amount(number, word) => {
-        text += number.written() + word.spelling
-        if word == :m {
-          doubtful_m = "ambiguous_unit at {text.size - 1}..{text.size}"
-        }
+    after_sign = text.size
+    text += part.body.number(point, separator)
+    after_number = text.size
+    if part.body is :amount(_, word) | :grouped(_, word) | :one(word) {
+      text += word.spelling
+      if word == :m {
+        doubtful_m = "ambiguous_unit at {text.size - 1}..{text.size}"
+      }
+    }
 
-        model.sign(part.sign, first_covers_all: true)
-        model.add(number, word)
+    if part.body is :one(_) and at > 0 and part.gap is :nothing | :space {
+      return expect_outcome(
+        text,
+        words,
+        options,
+        "expected_number at {after_sign}..{after_sign + 3}",
+      )
+    }
+
+    if not marks.groups_thousands and text[start..].find_bytes(separator) is some(mark) {
+      fault = match marks.decimal {
+        :point => "ambiguous_comma at {start + mark}..{start + mark + 1}"
+        :comma => "bad_number at {start}..{after_number}"
       }
-      :clock(clock) => {
-        fields = clock.fields()
-        text += fields[0].written()
-        for field in fields[1..] { text += ":" + field.written(width: 2) }
-        model.add_clock(part.sign, fields)
-      }
-    } catch fault {
-      return expect_outcome(text, options, "{fault.name} at {start}..{text.size}")
+
+      return expect_outcome(text, words, options, fault)
+    }
+
+    model.add_part(part) catch fault {
+      return expect_outcome(text, words, options, "{fault.name} at {start}..{text.size}")
     }
 
     could_be_months = model.has_any(["year", "week", "day"])
       and not model.has_any(["month"])
       and not model.has_clear_minutes()
     expected = if could_be_months and doubtful_m is some(fault) { fault } else { model.counts() }
-    _ = expect_outcome(text, options, expected)
+    _ = expect_outcome(text, words, options, expected)
   }
 
   expected
 }
 
-fn compare_iso(sign: Sign, parts: [IsoPart], is_lower_case: Bool, options: Options) -> Text {
+fn compare_iso(
+  sign: Sign,
+  parts: [IsoPart],
+  is_lower_case: Bool,
+  marks: Marks,
+  options: Options,
+) -> Text {
+  words = english.with_marks(marks)
   var model = Model { options }, text = "{sign.spelling}P"
   if sign != :bare { model.signs.push(sign) }
 
@@ -210,22 +270,22 @@ fn compare_iso(sign: Sign, parts: [IsoPart], is_lower_case: Bool, options: Optio
       model.sign(part.sign, first_covers_all: sign.is_minus)
       model.add(part.number, part.letter.word)
     } catch fault {
-      return expect_outcome(text, options, "{fault.name} at {start}..{text.size}")
+      return expect_outcome(text, words, options, "{fault.name} at {start}..{text.size}")
     }
 
-    _ = expect_outcome(text, options, model.counts())
+    _ = expect_outcome(text, words, options, model.counts())
   }
 
   model.counts()
 }
 
-fn expect_outcome(text: Str, options: Options, expected: Str) -> Text {
-  expect (text, outcome(text, options)) == (text, expected)
+fn expect_outcome(text: Str, words: Vocabulary, options: Options, expected: Str) -> Text {
+  expect (text, outcome(text, words, options)) == (text, expected)
   expected
 }
 
-fn outcome(text: Str, options: Options = Options {}) -> Text {
-  span = timespan.parse(text, english, options) catch e {
+fn outcome(text: Str, words: Vocabulary = english, options: Options = Options {}) -> Text {
+  span = timespan.parse(text, words, options) catch e {
     fault = match e.problem {
       :repeated_unit(unit) => "repeated {unit.name}"
       :inexact_fraction(count) => "inexact {count.name}"
@@ -236,6 +296,9 @@ fn outcome(text: Str, options: Options = Options {}) -> Text {
       :ambiguous_clock => "ambiguous_clock"
       :ambiguous_sign => "ambiguous_sign"
       :ambiguous_unit => "ambiguous_unit"
+      :ambiguous_comma => "ambiguous_comma"
+      :bad_number => "bad_number"
+      :expected_number => "expected_number"
       else => "{e.problem}"
     }
 
@@ -256,20 +319,26 @@ test "words with one leading minus agree with the model" (
     parts.push(Part { gap, sign: :bare, body: :amount(number, word) })
   }
 
-  _ = compare_worded(parts, Options {})
+  _ = compare_worded(parts, Marks {}, Options {})
 }
 
-test "words and clocks agree with the model" (first: Part, others: List<Part>, options: Options) {
-  _ = compare_worded([first] + others, options)
+test "words and clocks agree with the model" (
+  first: Part,
+  others: List<Part>,
+  marks: Marks,
+  options: Options,
+) {
+  _ = compare_worded([first] + others, marks, options)
 }
 
 test "ISO 8601 agrees with the model" (
   sign: Sign,
   first: IsoPart,
   others: List<IsoPart>,
+  marks: Marks,
   options: Options,
 ) {
-  _ = compare_iso(sign, [first] + others, each(false, true), options)
+  _ = compare_iso(sign, [first] + others, each(false, true), marks, options)
 }
 
 // ## Likely durations
@@ -300,7 +369,9 @@ fn likely_options(edit rng: Rng) -> Options {
 
 fn likely_body(edit rng: Rng) -> Body {
   word = pick(edit rng, Word.all)
-  if rng.chance(0.8) { return :amount(likely_number(edit rng, word), word) }
+  if rng.chance(0.1) { return :one(word) }
+  if rng.chance(0.2) { return :grouped(likely_number(edit rng, word), word) }
+  if rng.chance(0.75) { return :amount(likely_number(edit rng, word), word) }
   first = if rng.chance(0.1) { 2_562_047 } else { u64(rng.below(100)) }
   middle: UnderSixty? = if rng.chance(0.5) { u64(rng.below(60)) } else { none }
   :clock(Clock { first, middle, last: likely_number(edit rng, :seconds) })
@@ -309,6 +380,7 @@ fn likely_body(edit rng: Rng) -> Body {
 // Compares a worded text and one in ISO 8601, and returns their outcomes.
 fn compare_likely(edit rng: Rng) -> List<Text> {
   options = likely_options(edit rng)
+  marks = Marks { decimal: pick(edit rng, DecimalMark.all), groups_thousands: rng.chance(0.5) }
   signs = likely_signs(edit rng, 2 + rng.below(4))
   parts =
     signs.map(sign => Part { gap: pick(edit rng, Gap.all), sign, body: likely_body(edit rng) })
@@ -325,7 +397,10 @@ fn compare_likely(edit rng: Rng) -> List<Text> {
 
   if rng.chance(0.8) { iso_parts.sort_by(part => Int(part.letter)) }
   iso_sign = if rng.chance(0.5) { signs[0] } else { :bare }
-  [compare_worded(parts, options), compare_iso(iso_sign, iso_parts, rng.chance(0.5), options)]
+  [
+    compare_worded(parts, marks, options),
+    compare_iso(iso_sign, iso_parts, rng.chance(0.5), marks, options),
+  ]
 }
 
 test "likely durations agree with the model" (seed: u64) {
@@ -348,6 +423,9 @@ test "likely durations are often read, and have every fault that the model knows
     "ambiguous_clock",
     "ambiguous_sign",
     "ambiguous_unit",
+    "ambiguous_comma",
+    "bad_number",
+    "expected_number",
   ] {
     expect outcomes.count(each => each.starts_with(fault)) >= 10
   }
@@ -356,22 +434,24 @@ test "likely durations are often read, and have every fault that the model knows
 // ## Odd text
 
 // Random text seldom gets past its first character, so this is made from pieces of real durations.
-const pieces: List<Text> = "0|1|05|30|9223372036854775808|.|.5|,|:|-|−|+| |\u{a0}|P|T|Y|M|D|H|S|y|mo|w|d|h|m|s|µs|and|日".split(
+const pieces: List<Text> = "0|1|05|30|9223372036854775808|.|.5|,|:|-|−|+| |\u{a0}|P|T|Y|M|D|H|S|y|mo|w|d|h|m|s|µs|and|an|000|日".split(
   '|'
 ).map(piece => copy piece)
 
 test "a jumble is refused at a real place, or is read as a span that prints" (
   picks: List<u8>,
+  marks: Marks,
   options: Options,
 ) {
+  words = english.with_marks(marks)
   text = picks.map(pick => pieces[Int(pick) % pieces.size]).join("")
-  span = timespan.parse(text, english, options) catch e {
+  span = timespan.parse(text, words, options) catch e {
     place = text.slice(e.start, e.end) else panic("the place isn't in the text")
     expect not place.is_empty() or e.start == text.size
     return
   }
 
-  expect timespan.parse(timespan.print(span, each(Style.all), english), english) == span
+  expect timespan.parse(timespan.print(span, each(Style.all), words), words) == span
 }
 
 test "every text of up to three pieces keeps its counts apart" {

@@ -1,5 +1,5 @@
 import random { Rng }
-import timespan { Options, Span, Style, Unit, UnitWords, Vocabulary, english }
+import timespan { Marks, Options, PluralRule, Span, Style, Unit, UnitWords, Vocabulary, english }
 import unicode
 import ./helpers { full_german, german, japanese, pick, polish }
 
@@ -13,6 +13,14 @@ test "any span reads back, whatever the options" (span: Span, options: Options) 
   for words in [english, german(), full_german(), japanese(), polish()] {
     expect_reads_back(span, words, options)
   }
+}
+
+test "any span reads back, with any marks and plural rule" (
+  span: Span,
+  marks: Marks,
+  rule: PluralRule,
+) {
+  expect_reads_back(span, polish(rule).with_marks(marks))
 }
 
 // Generated counts are seldom round, so this one makes spans that have only a few of the units.
@@ -89,10 +97,11 @@ fn close_table(edit rng: Rng) -> (List<UnitWords>, List<Text>) {
     source = pick(edit rng, rows)
     word = word_near(edit rng, pick(edit rng, [source.short, source.singular, source.plural]))
     edit row = new_rows[rng.below(rows.size)]
-    match rng.below(7) {
+    match rng.below(8) {
       0 | 1 => row.short = word
       2 | 3 => row.singular = word
       4 | 5 => row.plural = word
+      6 => row.few = word
       else => new_joiners.insert(0, word)
     }
 
@@ -116,12 +125,12 @@ fn close_table(edit rng: Rng) -> (List<UnitWords>, List<Text>) {
   (rows, joiners)
 }
 
-fn accepts(rows: [UnitWords], joiners: [Text]) -> Bool {
-  _ = Vocabulary(rows, joiners) catch _ { return false }
+fn accepts(rows: [UnitWords], joiners: [Text], words_for_one: [Text] = []) -> Bool {
+  _ = Vocabulary(rows, joiners, words_for_one: words_for_one) catch _ { return false }
   true
 }
 
-// A 1 takes the singular, and a 2 the plural.
+// A 1 takes the singular, and a 2 the few word or the plural.
 fn span_of_few_units(edit rng: Rng) -> Span {
   var totals = [0; 3]
   sign = pick(edit rng, [1, -1])
@@ -137,11 +146,15 @@ fn span_of_few_units(edit rng: Rng) -> Span {
 test "a span reads back when words are close and units are left out" (
   seed: u64,
   span: Span,
+  marks: Marks,
+  rule: PluralRule,
   options: Options,
 ) {
   var rng = random.new(seed)
   (rows, joiners) = close_table(edit rng)
-  words = Vocabulary(rows, joiners)
+  ones =
+    List.filled_by(4, _ => word_near(edit rng, "PT")).filter(one => accepts(rows, joiners, [one]))
+  words = Vocabulary(rows, joiners, marks, rule, ones)
   expect_reads_back(span, words, options)
   for _ in 0..20 {
     expect_reads_back(span_of_few_units(edit rng), words, options)
