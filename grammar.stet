@@ -160,6 +160,8 @@ pub spec fn with_unit(
   words: Vocabulary,
   options: Options,
 ) -> Reading? {
+  opaque
+
   claim if result is some(after) {
     after.rest.size <= before.rest.size and before.parts.is_prefix_of(after.parts)
   }
@@ -200,10 +202,16 @@ pub spec fn later_groups(digits: [u8], text: [u8], marks: Marks) -> (Numeral, [u
 }
 
 pub spec fn separators(marks: Marks) -> AsciiSet {
+  claim every byte: u8 {
+    result.has(byte) == (byte is '.' | ',' and byte != marks.decimal.byte)
+  }
+
   if marks.decimal == :comma { "." } else { "," }
 }
 
 pub spec fn points(marks: Marks) -> AsciiSet {
+  claim every byte: u8 { result.has(byte) == (byte == marks.decimal.byte) }
+
   if marks.decimal == :comma { "," } else { "." }
 }
 

@@ -88,16 +88,60 @@ proof fn in_worded_part(before: Reading, allows_one: Bool, words: Vocabulary, op
   spec unsigned = tokens.after_spaces(tokens.after_sign(before.rest))
   in_sign(before.rest)
   in_spaces(tokens.after_sign(before.rest))
-  in_numeral(unsigned, grammar.points(words.marks))
-  if tokens.first_numeral(unsigned, grammar.points(words.marks)) is some((numeral, rest)) {
-    if tokens.starts_with_byte(rest, ':') {
-      in_clock(before.at(rest), tokens.first_sign(before.rest), numeral, words.marks, options)
-    } else {
-      spec after = tokens.after_word(tokens.after_spaces(rest))
-      in_spaces(rest)
-      in_word(tokens.after_spaces(rest))
-      prove if tokens.starts_with_byte(after, '.') { same_marks(after, after[1..]) }
+  spec sign = tokens.first_sign(before.rest)
+  spec marks = words.marks
+  if grammar.starts_with(unsigned, :one, words) {
+    spec one = Numeral { whole: "1", fraction: [] }
+    in_word(unsigned)
+    in_unit(before.at(tokens.after_word(unsigned)), sign, one, words, options)
+  } else if marks.groups_thousands and grammar.starts_with_group(unsigned, marks) {
+    spec first = tokens.first_digits(unsigned)
+    unmarked(unsigned, first.size)
+    in_groups(first, unsigned[first.size..], marks)
+    if grammar.later_groups(first, unsigned[first.size..], marks) is some((numeral, rest)) {
+      in_unit(before.at(rest), sign, numeral, words, options)
     }
+  } else if grammar.plain_numeral(unsigned, marks) is some((numeral, rest)) {
+    in_numeral(unsigned, grammar.points(marks))
+    if tokens.starts_with_byte(rest, ':') {
+      in_clock(before.at(rest), sign, numeral, marks, options)
+    } else {
+      in_unit(before.at(rest), sign, numeral, words, options)
+    }
+  }
+}
+
+proof fn in_unit(
+  before: Reading,
+  sign: Sign,
+  numeral: Numeral,
+  words: Vocabulary,
+  options: Options,
+) {
+  require is_signed(before)
+
+  claim if grammar.with_unit(before, sign, numeral, words, options) is some(next) {
+    leads_to(before, next, options)
+      and next.signs != :no_parts
+      and (sign != :minus or next.signs.is_negative)
+  }
+
+  spec after = tokens.after_word(tokens.after_spaces(before.rest))
+  in_spaces(before.rest)
+  in_word(tokens.after_spaces(before.rest))
+  prove if tokens.starts_with_byte(after, '.') { same_marks(after, after[1..]) }
+}
+
+proof fn in_groups(digits: [u8], text: [u8], marks: Marks) {
+  decreases text.size
+
+  claim if grammar.later_groups(digits, text, marks) is some((_, rest)) { same_marks(text, rest) }
+
+  if tokens.starts_with_mark(text, grammar.separators(marks))
+      and tokens.first_numeral(text[1..], grammar.points(marks)) is some((group, rest)) {
+    prove same_marks(text, text[1..])
+    in_numeral(text[1..], grammar.points(marks))
+    in_groups(digits + group.whole, rest, marks)
   }
 }
 

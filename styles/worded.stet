@@ -49,6 +49,7 @@ fn Reader.read_part(edit self, allows_one: Bool, words: Vocabulary) fails ParseE
   // Only the first number may start with its point, or "1 hr.30 min" would have 0.3 minutes. None
   // may start with a comma.
   marks = words.marks
+  spec unsigned = @scanner.rest.bytes
   if (not is_first or marks.decimal == :comma) and is_before_digit(@scanner, either_mark) {
     fail @error_ahead(:expected_number)
   }
@@ -58,12 +59,17 @@ fn Reader.read_part(edit self, allows_one: Bool, words: Vocabulary) fails ParseE
     return @add_with_unit(sign, Number { whole: "1".bytes }, words, start)
   }
 
+  // A word for one can't start as a number does.
+  prove not grammar.starts_with(unsigned, :one, words)
+  prove @is_after_first_group(number, marks)
+    == (marks.groups_thousands and grammar.starts_with_group(unsigned, marks))
   if @is_after_first_group(number, marks) {
     (whole, fraction) = @read_groups(number, marks, start)
     return @add_with_unit(sign, Number { whole, fraction }, words, start)
   }
 
   @refuse_stray_mark(marks, start)
+  prove grammar.plain_numeral(unsigned, marks) == (numeral_of(number), @scanner.rest.bytes)
   if @scanner.rest.starts_with(":") { return @read_clock(sign, number, marks, start) }
   @refuse_comma()
 
