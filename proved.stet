@@ -1,6 +1,6 @@
 // The rules that users rely on, proved of the real `parse` and `print`. Nothing imports this file.
 
-part proofs/marks
+part proofs/marks, proofs/strays
 
 import ./grammar { Reading }
 import ./marks { Marks }
@@ -61,4 +61,31 @@ pub fn read_with_minus(text: Str, words: Vocabulary, options: Options) -> Span {
 
   proof minus_is_kept(text, words, options)
   timespan.parse(text, words, options)
+}
+
+// Outside ISO 8601, the mark that isn't the table's decimal one is never read between two digits,
+// unless the table groups thousands and exactly three digits follow it.
+pub fn read_with_stray_mark(text: Str, words: Vocabulary, options: Options) -> Span {
+  spec start = tokens.after_spaces(text)
+  spec is_iso = grammar.is_iso(start) and not grammar.starts_with_one(start, words)
+
+  claim if has_stray(text, words.marks) and not is_iso { fails }
+
+  proof over_spaces(text, words.marks)
+  proof over_worded(grammar.first_reading(start), true, words, options)
+  timespan.parse(text, words, options)
+}
+
+spec fn has_stray(text: [u8], marks: Marks) -> Bool {
+  decreases text.size
+
+  text.size > 0
+    and ((text[0] is '0'..='9' and is_stray(text[1..], marks)) or has_stray(text[1..], marks))
+}
+
+// Whether a text that follows a digit starts with such a mark.
+spec fn is_stray(text: [u8], marks: Marks) -> Bool {
+  text is ['.' | ',', '0'..='9', ..]
+    and text[0] != (if marks.decimal == :point { '.' } else { ',' })
+    and not (marks.groups_thousands and tokens.first_digits(text[1..]).size == 3)
 }
