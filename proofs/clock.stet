@@ -43,7 +43,6 @@ proof fn clock_ends_listing(
   number_is_read(is_negative, fields[0], later, listing.words.marks)
   fields_are_read(time, listing.words.marks)
   prove are_read_from(added, time, is_negative)
-  prove are_read_from(next.parts, listing.terms + time, is_negative)
   doubt_is_harmless(next, listing.terms + time, is_negative)
 }
 

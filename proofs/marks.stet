@@ -126,10 +126,8 @@ proof fn in_unit(
       and (sign != :minus or next.signs.is_negative)
   }
 
-  spec after = tokens.after_word(tokens.after_spaces(before.rest))
   in_spaces(before.rest)
   in_word(tokens.after_spaces(before.rest))
-  prove if tokens.starts_with_byte(after, '.') { same_marks(after, after[1..]) }
 }
 
 proof fn in_groups(digits: [u8], text: [u8], marks: Marks) {
@@ -139,7 +137,6 @@ proof fn in_groups(digits: [u8], text: [u8], marks: Marks) {
 
   if tokens.starts_with_mark(text, grammar.separators(marks))
       and tokens.first_numeral(text[1..], grammar.points(marks)) is some((group, rest)) {
-    prove same_marks(text, text[1..])
     in_numeral(text[1..], grammar.points(marks))
     in_groups(digits + group.whole, rest, marks)
   }

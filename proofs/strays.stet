@@ -14,7 +14,6 @@ proof fn over_worded(before: Reading, allows_one: Bool, words: Vocabulary, optio
 
   over_part(before, allows_one, words, options)
   if grammar.worded_part(before, allows_one, words, options) is some(next) {
-    over_spaces(next.rest, words.marks)
     over_separator(next.rest, words)
     spec later = next.at(grammar.after_separator(next.rest, words))
     over_worded(later, grammar.has_separator(next.rest, words), words, options)
@@ -137,15 +136,12 @@ proof fn over_separator(text: [u8], words: Vocabulary) {
   spec rest = if has_comma { tokens.after_spaces(spaced[1..]) } else { spaced }
   over_spaces(text, words.marks)
   if has_comma { over_spaces(spaced[1..], words.marks) }
-  over_spaces(rest, words.marks)
   over_word(rest, words.marks)
   over_spaces(tokens.after_word(rest), words.marks)
 }
 
 proof fn over_sign(text: [u8], marks: Marks) {
   claim keeps_strays(text, tokens.after_sign(text), marks)
-
-  over_others(text, text.size - tokens.after_sign(text).size, marks)
 }
 
 proof fn over_spaces(text: [u8], marks: Marks) {
@@ -154,7 +150,6 @@ proof fn over_spaces(text: [u8], marks: Marks) {
   claim keeps_strays(text, tokens.after_spaces(text), marks)
 
   if tokens.first_char(text) is some(char) and char.is_space() {
-    over_others(text, utf8_width(text[0]), marks)
     over_spaces(tokens.after_char(text), marks)
   }
 }
@@ -165,16 +160,6 @@ proof fn over_word(text: [u8], marks: Marks) {
   claim keeps_strays(text, tokens.after_word(text), marks)
 
   if tokens.first_char(text) is some(char) and vocabulary.is_word_char(char) {
-    over_others(text, utf8_width(text[0]), marks)
     over_word(tokens.after_char(text), marks)
   }
-}
-
-proof fn over_others(text: [u8], size: Int, marks: Marks) {
-  require 0 <= size <= text.size, every at in 0..size { text[at] is not '0'..='9' }
-  decreases size
-
-  claim keeps_strays(text, text[size..], marks)
-
-  if size > 0 { over_others(text[1..], size - 1, marks) }
 }

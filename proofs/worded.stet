@@ -163,7 +163,6 @@ proof fn joiner_is_skipped(joiner: Str, rest: [u8], words: Vocabulary) {
   tokens.word_stands_apart(joiner, later)
   tokens.word_is_read(joiner, later)
   space_is_skipped(rest)
-  prove tokens.after_spaces(rest) == rest
 }
 
 proof fn space_is_skipped(text: [u8]) {

@@ -11,7 +11,6 @@ fn Reader.read_worded(edit self, words: Vocabulary) fails ParseError {
 
   var allows_one = true
   loop {
-    invariant @continues(old self)
     invariant grammar.worded(@reading(), allows_one, words, @options) == expected
     decreases @scanner.remaining()
 
