@@ -31,7 +31,7 @@ demo/main.stet shows any text in every style, or underlines its fault: `stet bui
 | Style | Printed | Also read |
 |-|-|-|
 | `:compact` | `1h30m` | `1.5h`, `30m 1h`, `-1h -30m`, `0` |
-| `:worded` | `2 weeks and 3 days` | `1 hr. 30 Min.`, `1 year, 2 months, and 3 days` |
+| `:worded` | `2 weeks and 3 days` | `1 hr. 30 Min.`, `an hour`, `1 year, 2 months, and 3 days` |
 | `:clock` | `3d 1:05:30.5` | `3 days, 1:05:30`, and `1:30` if `clock_start` is `:hours` or `:minutes` |
 | `:iso` | `P1Y2MT3H` | `P2W3D`, `PT1,5H`, `-P1D`, `P-1Y-2M` |
 
@@ -47,8 +47,9 @@ A `ParseError` has a `problem`, and the byte offsets `start` and `end` of the fi
 | `mixed_signs` | `1h -30m`, `-1h 30m -5s`, `P-1Y2M` |
 | `inexact_fraction`, `overflow` | `0.5ns`, `3000000h` |
 | `bad_clock`, `out_of_order` | `1:75:00`, `P1D30M` |
+| `bad_number` | `1.5 Stunden` with a decimal comma, or `1,5 h` with grouping |
 | `ambiguous_clock` | `1:30` could start with hours or minutes. |
-| `ambiguous_comma` | `1,500 ms` could be 1500 or 1.5. |
+| `ambiguous_comma` | `1,500 ms` could be 1500 or 1.5, if the table has the default marks. |
 | `ambiguous_unit` | `1y6m` could have months or minutes. |
 | `ambiguous_sign` | `-1 day, 23:00:00` could be minus 1 hour or minus 47. |
 
@@ -56,39 +57,68 @@ A `ParseError` has a `problem`, and the byte offsets `start` and `end` of the fi
 A table has a row for each unit that you want, and needs months, days and seconds. To adapt the English one, start from `timespan.english_rows()`.
 
 ```stet
-import me/timespan { UnitWords, Vocabulary }
+import me/timespan { Marks, UnitWords, Vocabulary }
 
 fn main() {
   rows = [
     UnitWords { unit: :month, short: "M", singular: "Monat", plural: "Monate" },
     UnitWords { unit: :day, short: "T", singular: "Tag", plural: "Tage", others: ["Tagen"] },
+    UnitWords { unit: :hour, short: "Std", singular: "Stunde", plural: "Stunden" },
+    UnitWords { unit: :minute, short: "Min", singular: "Minute", plural: "Minuten" },
     UnitWords { unit: :second, short: "s", singular: "Sekunde", plural: "Sekunden" },
   ]
 
-  german = Vocabulary(rows, joiners: ["und"])
-  span = timespan.parse("1M 3 tagen", german)
-  Console.print(timespan.print(span, :worded, german))  // 1 Monat und 3 Tage
+  german = Vocabulary(
+    rows,
+    joiners: ["und"],
+    marks: Marks { decimal: :comma, groups_thousands: true },
+    plural_rule: :english,  // This is the default, and German follows it too.
+    words_for_one: ["ein", "eine"],
+  )
+
+  span = timespan.parse("ein Monat, 1.500 Tage und 1,5 s", german)
+  Console.print(timespan.print(span, :worded, german))  // 1 Monat, 1500 Tage und 1,5 Sekunden
+
+  grouped = timespan.english.with_marks(Marks { groups_thousands: true })
+  Console.print(timespan.print(timespan.parse("1,000 ms", grouped), :compact, grouped))  // 1s
 }
 ```
+
+Everything after the rows is optional.
+
+**Marks.** The decimal mark is `:point` or `:comma`, and is both read and printed. With `groups_thousands`, the other mark may group thousands, though printing never does. With that or a decimal comma, any other point or comma between two digits is a `bad_number`. ISO 8601 ignores the table's marks.
+
+**Plural rules.** A row may have a `few` word, such as `few: "sekundy"` in Polish. Without one, its plural is used. The worded style goes by the number that it prints, without its sign, and uses the plural for any that isn't listed here.
+
+| `plural_rule` | Singular | Few |
+|-|-|-|
+| `:english` | 1 | |
+| `:french` | Anything under 2 | |
+| `:czech` | 1 | 2, 3, 4, and any number with a fraction |
+| `:polish` | 1 | Numbers that end in 2, 3 or 4 but not 12, 13 or 14, and any with a fraction |
+| `:russian` | Whole numbers that end in 1 but not 11 | As in Polish |
+
+**Words for one** are read in the first part, or after a comma or a joiner. So `an hour and a minute` is read, and `8 hours a day` isn't. They're never printed. `english` has `a`, `A`, `an`, `An` and `one`, but a table that you make from `english_rows()` has only those that you give it.
 
 Words of one or two characters have to match in case, and longer ones don't. Capitals follow Unicode's default rules, so if they're spelled differently, as the Turkish `YIL` and the Greek `ΜΗΝΕΣ` are, list them in `others`. A table is refused if a word has two meanings, or has an ASCII digit, a space or one of `+ - − . , :` in it.
 
 ## What's proved, and what's tested
 These are proved of `parse` and `print`, for every text, span, table and choice of options. The claims are in timespan.stet and proved.stet.
-- **Every printed duration reads back** as the same three counts, in all four styles.
+- **Every printed duration reads back** as the same three counts, in all four styles, with any marks, plural rule and words.
 - **`parse` returns the exact total of the parts that a text spells,** however many digits they have. grammar.stet says which parts those are.
 - **It refuses a text only if it has to:** grammar.stet finds it malformed, ambiguous or mixed in sign, a unit is repeated, a fraction isn't exact, or a count would overflow. It refuses all of those.
 - **The counts stay apart.** Years and months add only to the months, weeks and days to the days, and the rest to the nanoseconds, each at its usual size. The exception is that with `splits_days`, the fraction of a day or a week can add less than 24 hours of time.
 - **A bare 1:30 isn't read.** Without `clock_start`, any text with just one colon is refused.
+- **A stray mark isn't read.** Outside ISO 8601, a text is refused if the mark that isn't your decimal one stands between two digits, unless your table groups thousands and exactly three digits follow it. The other rules for marks and groups are in grammar.stet.
 - **A minus isn't dropped.** If a text with a `-` in it is read, none of its counts is positive. No Span has counts of opposite signs.
 - **You can slice the text by an error's offsets.** They're inside it and between characters, and they mark something unless they're at its end.
 - **Both calls finish, and never panic,** as long as memory lasts. How long they take isn't proved.
 
 The proofs stop here, and the rest is only tested:
-- That grammar.stet is the right grammar. It restates the rules for each style and for the other ambiguous forms, such as `1y6m`, so it could share a mistake with the reader.
+- That grammar.stet is the right grammar. It restates the rules for each style, for marks, for words for one and for the other ambiguous forms, such as `1y6m`, so it could share a mistake with the reader.
 - What the grammar and the reader both use: which characters make a word, how a table matches a word, and which words could mean months. They also share the rule for signs, which is proved never to overrule one that's written.
 - Which problem an error names, and that its offsets mark the right place. The step that adds up the parts is proved to name only a true problem, but that isn't followed out to `parse`.
 - Which tables are accepted, and that their `others` are read.
-- Which of the texts that would read back gets printed, such as `1 hour` and not `60 minutes`.
+- Which of the texts that would read back gets printed, such as `1 hour` and not `60 minutes`. That includes the plural rules.
 
-The tests compare the reader with a separate big-integer model, on words, clocks and ISO 8601, with a sign on each part and with every option. They compare the counts, or the problem and its place. They also print and read spans in every style, with generated tables that leave units out and have words that are close to one another. Three more look for mistakes that the grammar could share: they put a stray comma or period all through a printed span, try an `m` in every order of seven units, and change which of a row's words are printed.
+The tests compare the reader with a separate big-integer model, on words, clocks and ISO 8601, with a sign on each part, with groups and words for one, and with every option and choice of marks. They compare the counts, or the problem and its place. They also print and read spans in every style, with generated tables that leave units out and have words that are close to one another. Four more look for mistakes that the grammar could share: they put a stray comma or period all through a printed span, try some 4,000 numbers with up to three marks in them, try an `m` in every order of seven units, and change which of a row's words are printed. The plural rules are compared with a model that goes by the printed digits.
