@@ -21,14 +21,14 @@ None.
 - Spaces of any kind may surround a duration, and the Unicode minus sign is a minus. Digits are ASCII.
 - Outside ISO 8601, parts may come in any order.
 - In every style, only the first number may start with its point, as in `.5h` or `PT.5S`. So `1h.30m` and `PT1H,30M` are refused. With a decimal comma, no number outside ISO 8601 may start with either mark.
-- A table's decimal mark is the point or the comma. It's read and printed in every style but ISO 8601, which ignores the table. A comma that isn't between two digits separates parts, so `1 Std ,5 Min` is 65 minutes.
-- A table may let its other mark group thousands. The first group then has one to three digits and doesn't start with 0, and the others have three. Groups are never required or printed, and fractions and clocks have none.
-- With a decimal comma or with grouping, any other point or comma between two digits is a bad number. The error marks the whole number or clock, with its sign. If a clock has another fault in an earlier field, that's reported instead.
-- A word for one needs a space and then a unit word, and is never printed. It may stand only in the first part, or after a comma or a joiner, so `8 hours a day` is refused. One that starts with a P is read like any other, and never keeps ISO 8601 from being read.
+- A comma that isn't between two digits separates parts, even if it's the decimal mark. So `1 Std ,5 Min` is 65 minutes.
+- Where thousands are grouped, the first group has one to three digits and doesn't start with 0, and the others have three. Groups are never required, and fractions and clocks have none.
+- A bad number's error marks the whole number or clock, with its sign. If a clock has another fault in an earlier field, that's reported instead.
+- A word for one needs a space and then a unit word. One that starts with a P is read like any other, and never keeps ISO 8601 from being read.
 - A clock's first field may be any size. The others have two digits, from 00 to 59, and only the last may have a fraction. A clock counts as giving each of its units, so `1:05:30 2s` repeats seconds.
 - A word for minutes that also begins any of the table's words for months is refused if the text has years, weeks or days but no months, unless it comes right after weeks, days or hours, with no shorter unit before those and no years after it. So `3d6m` and `1h30m 3d` are read, `6m3d` and `3d6m1y` aren't, and a year and six minutes prints as `1y0d6m`. A word for months is never doubted, so if a table's `m` means months, `1h30m` is an hour and 30 months.
 - ISO 8601 is read in either case, and any part may have a fraction. Its alternative form, `P0001-02-03`, isn't read.
 - Printing uses the longest units that the table has, so 30 days is `4w2d` in English. What's too small for them is a fraction of the smallest. ISO 8601 is printed without weeks.
 - The clock style leaves the clock out if there are months or days but no time.
-- The worded style chooses the singular, the few word or the plural by the table's plural rule and the number that's printed, without its sign. A row with no few word uses its plural. A few word is read, matched and checked like the row's others.
+- A few word is read, matched and checked like the row's others, so one for months can make a word for minutes doubtful.
 - The worded style puts the table's first joiner before the last part, and commas elsewhere.
