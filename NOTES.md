@@ -1,7 +1,7 @@
 # Notes
 
 ## Open questions about the spec
-None.
+- With `ignores_capitals`, should a word for months be doubted where minutes would fit? If a table has `M` for months and `m` for minutes, `1H30M` is an hour and 30 months, though it may be `1h30m` put in upper case. German `1 Std 30 m` is too, if the table has `M` and `Min`. For now both are read, since a word for months is never doubted, and a printed `30M` has to read back.
 
 ## Rules that must always hold
 1. Whatever I print, in any style and with any marks, plural rule and words, reads back as the same three counts.
@@ -11,7 +11,9 @@ None.
 5. A repeated unit or mixed signs are refused, and each error points to the place in the text.
 6. No text can crash or hang my program.
 7. Outside ISO 8601, a point or a comma between two digits means just what my table says, or the text is refused.
-8. A table that has no marks, plural rule, few words or words for one reads, refuses and prints exactly as it did before tables could have them.
+8. A table that has no marks, plural rule, few words or words for one reads, refuses and prints exactly as it did before tables could have them, unless I ignore capitals.
+9. Unless I set `ignores_capitals`, every text is read or refused exactly as it was before that choice existed. The choice has no bearing on which tables are accepted, or on what they print.
+10. An error marks its place in the text just as it was typed.
 
 ## Other rules
 - A fraction of a day is refused unless the caller sets `splits_days`, since a calendar day can last 23 or 25 hours. Each part is then split by itself, so `0.5w 0.5d` is 3 days and 24 hours.
@@ -31,4 +33,8 @@ None.
 - Printing uses the longest units that the table has, so 30 days is `4w2d` in English. What's too small for them is a fraction of the smallest. ISO 8601 is printed without weeks.
 - The clock style leaves the clock out if there are months or days but no time.
 - A few word is read, matched and checked like the row's others, so one for months can make a word for minutes doubtful.
+- With `ignores_capitals`, a unit word, few word, joiner or word for one of one or two characters matches in any capitals, by the rules for longer words. That holds even if its capitals have another length, as `aß` and `ASS` do.
+- A spelling that the table knows without `ignores_capitals` keeps that meaning with it, wherever it stands. So if `y` is a joiner and `Y` is years, `1H Y 2S` is refused.
+- Any other spelling that matches words with different meanings is refused, with the same error as without the choice. So if `ms` and `Ms` differ, `1MS` is an unknown unit.
+- A word for minutes is doubted in whatever capitals it's read. So with `ignores_capitals`, `1Y6M` is refused as `1y6m` is, and `6M` is six minutes.
 - The worded style puts the table's first joiner before the last part, and commas elsewhere.
