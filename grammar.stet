@@ -226,7 +226,7 @@ pub spec fn unit_word(before: Reading, words: Vocabulary) -> (Unit, Reading)? {
   if word.size == 0 { return none }
   some(:unit(unit)) = meaning(word, words) else return none
 
-  has_doubtful_minutes = before.has_doubtful_minutes or could_mean_months(word, words)
+  has_doubtful_minutes = before.has_doubtful_minutes or could_mean_months(word, unit, words)
   (unit, Reading { ..before, rest: tokens.after_word(text), has_doubtful_minutes })
 }
 
@@ -236,10 +236,10 @@ pub spec fn meaning(word: [u8], words: Vocabulary) -> Meaning? {
   if words.meaning(text) returns _ { words.meaning(text) } else { none }
 }
 
-pub spec fn could_mean_months(word: [u8], words: Vocabulary) -> Bool {
+pub spec fn could_mean_months(word: [u8], unit: Unit, words: Vocabulary) -> Bool {
   as_text(word) is some(text)
-    and words.could_mean_months(text) returns _
-    and words.could_mean_months(text)
+    and words.could_mean_months(text, unit) returns _
+    and words.could_mean_months(text, unit)
 }
 
 // The table can only be asked about bytes that a Str could hold.

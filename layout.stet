@@ -84,7 +84,7 @@ pub spec fn Listing.is_clear(self) -> Bool {
   (every term in @terms { @words.has(term.unit) })
     and not (@terms.size > 1
       and @terms[0].unit == :year
-      and grammar.could_mean_months(@word(1), @words))
+      and grammar.could_mean_months(@word(1), @terms[1].unit, @words))
 }
 
 // ## A clock

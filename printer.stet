@@ -172,14 +172,14 @@ fn terms_in(span: Span, style: Style, words: Vocabulary) -> List<Term> {
   // The reader refuses 1y6m, so a year and six minutes is 1y0d6m.
   if terms is [first, next, ..]
       and first.unit == :year
-      and words.could_mean_months(word_for(next, style, words)) {
+      and words.could_mean_months(word_for(next, style, words), next.unit) {
     terms.insert(1, Term.zero(:day))
   }
 
   // These steps keep the proof quick.
   spec listing = Listing { terms, is_negative: span.is_negative(), style, words }
   prove if terms.size > 1 and terms[0].unit == :year {
-    not grammar.could_mean_months(listing.word(1), words)
+    not grammar.could_mean_months(listing.word(1), terms[1].unit, words)
   } by {
     prove listing.word(1) == word_for(terms[1], style, words)
   }

@@ -137,9 +137,10 @@ internal spec fn Vocabulary.reads(self, word: Str, meaning: Meaning) -> Bool {
   defines(@meanings, word, meaning)
 }
 
-// Whether a word for minutes is also how any word for months begins, as m is in English.
-internal fn Vocabulary.could_mean_months(self, word: Str) -> Bool {
-  if @meaning(word) != :unit(:minute) { return false }
+// Whether a word that stands for `unit` is one for minutes that's also how any word for months
+// begins, as m is in English.
+internal fn Vocabulary.could_mean_months(self, word: Str, unit: Unit) -> Bool {
+  if unit != :minute { return false }
   start = unicode.name_key(word)
   row = @row(:month)
   any_starts_with([row.short, row.singular, row.plural], start)

@@ -198,7 +198,7 @@ proof fn item_is_read(
     == minus(listing.has_minus(at)) + term.numeral(1).written(listing.mark()) + named
   number_is_read(listing.has_minus(at), term.numeral(1), named, listing.words.marks)
   prove after_part(before.signs, tokens.first_sign(before.rest)) == listing.signs_before(at + 1)
-  prove if grammar.could_mean_months(word, listing.words) {
+  prove if grammar.could_mean_months(word, term.unit, listing.words) {
     not has_minutes_after_years(listing.terms)
   }
 
@@ -218,7 +218,7 @@ proof fn word_has_its_meaning(listing: Listing, at: Int) {
 
   claim tokens.is_word(listing.word(at))
   claim grammar.meaning(listing.word(at), listing.words) == :unit(listing.terms[at].unit)
-  claim if grammar.could_mean_months(listing.word(at), listing.words) {
+  claim if grammar.could_mean_months(listing.word(at), listing.terms[at].unit, listing.words) {
     listing.terms[at].unit == :minute
   }
 }

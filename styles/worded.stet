@@ -110,13 +110,15 @@ fn Reader.read_unit(edit self, words: Vocabulary, start: Size) -> Unit fails Par
   word_start = @scanner.offset()
   word = read_word(edit @scanner)
   if word.is_empty() { fail missing }
-  if words.could_mean_months(word) { @doubtful_minutes = @error(:ambiguous_unit, word_start) }
 
-  match words.meaning(word) {
-    some(:unit(unit)) => unit
+  unit = match words.meaning(word) {
+    some(:unit(found)) => found
     some(:joiner) => fail missing
     some(:one) | none => fail @error(:unknown_unit, word_start)
   }
+
+  if words.could_mean_months(word, unit) { @doubtful_minutes = @error(:ambiguous_unit, word_start) }
+  unit
 }
 
 // Between two parts there may be a comma, a joiner, both or neither. Returns whether there was
