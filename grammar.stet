@@ -21,7 +21,7 @@ pub spec data Reading {
 // Returns none if the text is malformed or ambiguous, or has mixed signs.
 pub spec fn parts_in(text: [u8], words: Vocabulary, options: Options) -> List<Part>? {
   start = first_reading(tokens.after_spaces(text))
-  if is_iso(start.rest) and not starts_with_one(start.rest, words) {
+  if is_iso(start.rest) and not starts_with_one(start.rest, words, options) {
     (try iso(start, options)).parts
   } else {
     (try worded(start, true, words, options)).parts
@@ -62,8 +62,8 @@ pub spec fn worded(
   }
 
   worded(
-    next.at(after_separator(next.rest, words)),
-    has_separator(next.rest, words),
+    next.at(after_separator(next.rest, words, options)),
+    has_separator(next.rest, words, options),
     words,
     options,
   )
@@ -86,29 +86,29 @@ pub spec fn is_past_months(parts: [Part], at: Int) -> Bool {
     and every later in at..parts.size { parts[later].unit != :year }
 }
 
-pub spec fn after_separator(text: [u8], words: Vocabulary) -> [u8] {
+pub spec fn after_separator(text: [u8], words: Vocabulary, options: Options) -> [u8] {
   claim result.size <= text.size
 
   var rest = tokens.after_spaces(text)
   if tokens.starts_with_byte(rest, ',') { rest = tokens.after_spaces(rest[1..]) }
-  if starts_with(rest, :joiner, words) { rest = tokens.after_word(rest) }
+  if starts_with(rest, :joiner, words, options) { rest = tokens.after_word(rest) }
   tokens.after_spaces(rest)
 }
 
-pub spec fn has_separator(text: [u8], words: Vocabulary) -> Bool {
+pub spec fn has_separator(text: [u8], words: Vocabulary, options: Options) -> Bool {
   rest = tokens.after_spaces(text)
-  tokens.starts_with_byte(rest, ',') or starts_with(rest, :joiner, words)
+  tokens.starts_with_byte(rest, ',') or starts_with(rest, :joiner, words, options)
 }
 
 // Whether the text starts with a word that has this meaning.
-pub spec fn starts_with(text: [u8], wanted: Meaning, words: Vocabulary) -> Bool {
-  tokens.first_word(text).size > 0 and meaning(tokens.first_word(text), words) == wanted
+pub spec fn starts_with(text: [u8], wanted: Meaning, words: Vocabulary, options: Options) -> Bool {
+  tokens.first_word(text).size > 0 and meaning(tokens.first_word(text), words, options) == wanted
 }
 
 // Whether the text starts with any sign, a word for one and a space.
-pub spec fn starts_with_one(text: [u8], words: Vocabulary) -> Bool {
+pub spec fn starts_with_one(text: [u8], words: Vocabulary, options: Options) -> Bool {
   unsigned = tokens.after_sign(text)
-  starts_with(unsigned, :one, words)
+  starts_with(unsigned, :one, words, options)
     and tokens.first_char(tokens.after_word(unsigned)) is some(next)
     and next.is_space()
 }
@@ -129,7 +129,7 @@ pub spec fn worded_part(
   is_first = before.signs == :no_parts
   sign = tokens.first_sign(before.rest)
   unsigned = tokens.after_spaces(tokens.after_sign(before.rest))
-  if starts_with(unsigned, :one, words) {
+  if starts_with(unsigned, :one, words, options) {
     if not allows_one { return none }
     one = Numeral { whole: "1", fraction: [] }
     return with_unit(before.at(tokens.after_word(unsigned)), sign, one, words, options)
@@ -166,7 +166,7 @@ pub spec fn with_unit(
     after.rest.size <= before.rest.size and before.parts.is_prefix_of(after.parts)
   }
 
-  (unit, named) = try unit_word(before, words)
+  (unit, named) = try unit_word(before, words, options)
   after = (try named.signed(sign)).with_part(numeral, unit, options)
   has_period =
     tokens.starts_with_byte(after.rest, '.') and not tokens.starts_with_mark(after.rest, ".")
@@ -220,20 +220,24 @@ pub spec fn is_zero(numeral: Numeral) -> Bool {
     and every digit in numeral.fraction { digit == '0' }
 }
 
-pub spec fn unit_word(before: Reading, words: Vocabulary) -> (Unit, Reading)? {
+pub spec fn unit_word(before: Reading, words: Vocabulary, options: Options) -> (Unit, Reading)? {
   text = tokens.after_spaces(before.rest)
   word = tokens.first_word(text)
   if word.size == 0 { return none }
-  some(:unit(unit)) = meaning(word, words) else return none
+  some(:unit(unit)) = meaning(word, words, options) else return none
 
   has_doubtful_minutes = before.has_doubtful_minutes or could_mean_months(word, unit, words)
   (unit, Reading { ..before, rest: tokens.after_word(text), has_doubtful_minutes })
 }
 
 // These two have a value even if the table's code would run out of memory.
-pub spec fn meaning(word: [u8], words: Vocabulary) -> Meaning? {
+pub spec fn meaning(word: [u8], words: Vocabulary, options: Options) -> Meaning? {
   text = try as_text(word)
-  if words.meaning(text) returns _ { words.meaning(text) } else { none }
+  if words.meaning(text, options.ignores_capitals) returns _ {
+    words.meaning(text, options.ignores_capitals)
+  } else {
+    none
+  }
 }
 
 pub spec fn could_mean_months(word: [u8], unit: Unit, words: Vocabulary) -> Bool {

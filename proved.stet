@@ -67,7 +67,7 @@ pub fn read_with_minus(text: Str, words: Vocabulary, options: Options) -> Span {
 // unless the table groups thousands and exactly three digits follow it.
 pub fn read_with_stray_mark(text: Str, words: Vocabulary, options: Options) -> Span {
   spec start = tokens.after_spaces(text)
-  spec is_iso = grammar.is_iso(start) and not grammar.starts_with_one(start, words)
+  spec is_iso = grammar.is_iso(start) and not grammar.starts_with_one(start, words, options)
 
   claim if has_stray(text, words.marks) and not is_iso { fails }
 

@@ -24,6 +24,8 @@ pub data Options {
   // With this, 1.5 days is a day and 12 hours. Without it, that's refused, because half of a
   // calendar day isn't always 12 hours.
   splits_days: Bool = false,
+  // With this, a word of one or two characters is read in any capitals, as longer ones always are.
+  ignores_capitals: Bool = false,
 }
 
 type Reader {

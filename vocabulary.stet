@@ -28,6 +28,8 @@ internal fn UnitWords.in_form(self, form: Form) -> Str {
 
 pub type Meaning = unit(Unit) | joiner | one
 
+type CaselessMeaning = only(Meaning) | several
+
 pub type Vocabulary {
   rows: Map<Unit, UnitWords>,
   // This is the word that's printed before the last part, as "and" is in English.
@@ -35,6 +37,8 @@ pub type Vocabulary {
   internal readonly marks: Marks,
   internal readonly plural_rule: PluralRule,
   meanings: Map<Text, Meaning>,
+  // The same words with their capitals ignored, which can give one several meanings.
+  caseless_meanings: Map<Text, CaselessMeaning>,
 }
   claim every unit in needed_units { @rows.has(unit) }
   // Each word that's printed is read as one word, with the same meaning.
@@ -105,7 +109,14 @@ pub fn Vocabulary.new(
     fail :missing_unit(unit)
   }
 
-  Vocabulary { rows: by_unit, joiner: joiners.first(), marks, plural_rule, meanings }
+  Vocabulary {
+    rows: by_unit,
+    joiner: joiners.first(),
+    marks,
+    plural_rule,
+    caseless_meanings: ignore_capitals(meanings),
+    meanings,
+  }
 }
 
 // Returns the same table with other marks.
@@ -130,7 +141,25 @@ fn define(edit meanings: Map<Text, Meaning>, word: Str, meaning: Meaning) fails 
   if meanings.get_or_insert(key(word), meaning) != meaning { fail :two_meanings(word) }
 }
 
-internal fn Vocabulary.meaning(self, word: Str) -> Meaning? { @meanings.get(key(word)) }
+fn ignore_capitals(meanings: Map<Text, Meaning>) -> Map<Text, CaselessMeaning> {
+  var caseless = Map<Text, CaselessMeaning>()
+  for word, meaning in meanings {
+    edit known = caseless.get_or_insert(unicode.name_key(word), :only(meaning))
+    if known != :only(meaning) { known = :several }
+  }
+
+  caseless
+}
+
+// The table's own spelling comes first, so that M and m still read back if it tells them apart.
+internal fn Vocabulary.meaning(self, word: Str, ignores_capitals: Bool = false) -> Meaning? {
+  if @meanings.get(key(word)) is some(exact) { return exact }
+  if not ignores_capitals { return none }
+  match try @caseless_meanings.get(unicode.name_key(word)) {
+    :only(meaning) => meaning
+    :several => none
+  }
+}
 
 // Whether something is one whole word, with this meaning.
 internal spec fn Vocabulary.reads(self, word: Str, meaning: Meaning) -> Bool {

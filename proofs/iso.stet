@@ -20,8 +20,8 @@ pub proof fn iso_spells(terms: [Term], span: Span, words: Vocabulary) {
   prove tokens.after_spaces(text) == text
   numeral_is_exact(terms[0], 1)
   prove tokens.after_sign(text) == ['P'] + start.rest
-  iso_is_not_one(text, start.rest, words)
   prove every options: Options { spells_with(text, span, words, options) } by {
+    iso_is_not_one(text, start.rest, words, options)
     iso_is_read_from(start, terms, 0, is_negative, options)
     if grammar.iso_parts(start, false, options) is some(end) {
       terms_add_up(end.parts, terms, span)
@@ -30,11 +30,11 @@ pub proof fn iso_spells(terms: [Term], span: Span, words: Vocabulary) {
 }
 
 // A table may have P or PT as a word for one, but a digit follows them here.
-proof fn iso_is_not_one(text: [u8], rest: [u8], words: Vocabulary) {
+proof fn iso_is_not_one(text: [u8], rest: [u8], words: Vocabulary, options: Options) {
   require tokens.after_sign(text) == ['P'] + rest
   require rest is ['0'..='9', ..] or rest is ['T', '0'..='9', ..]
 
-  claim not grammar.starts_with_one(text, words)
+  claim not grammar.starts_with_one(text, words, options)
 
   spec size = if rest[0] == 'T' { 1 } else { 0 }
   tokens.word_is_read(['P'] + rest[..size], rest[size..])

@@ -48,7 +48,7 @@ proof fn in_text(text: [u8], words: Vocabulary, options: Options) {
 
   spec start = grammar.first_reading(tokens.after_spaces(text))
   in_spaces(text)
-  if grammar.is_iso(start.rest) and not grammar.starts_with_one(start.rest, words) {
+  if grammar.is_iso(start.rest) and not grammar.starts_with_one(start.rest, words, options) {
     in_iso(start, options)
     if grammar.iso(start, options) is some(end) { in_spaces(end.rest) }
   } else {
@@ -68,10 +68,10 @@ proof fn in_worded(before: Reading, allows_one: Bool, words: Vocabulary, options
   in_worded_part(before, allows_one, words, options)
   if grammar.worded_part(before, allows_one, words, options) is some(next)
       and not tokens.is_blank(next.rest) {
-    in_separator(next.rest, words)
+    in_separator(next.rest, words, options)
     in_worded(
-      next.at(grammar.after_separator(next.rest, words)),
-      grammar.has_separator(next.rest, words),
+      next.at(grammar.after_separator(next.rest, words, options)),
+      grammar.has_separator(next.rest, words, options),
       words,
       options,
     )
@@ -90,7 +90,7 @@ proof fn in_worded_part(before: Reading, allows_one: Bool, words: Vocabulary, op
   in_spaces(tokens.after_sign(before.rest))
   spec sign = tokens.first_sign(before.rest)
   spec marks = words.marks
-  if grammar.starts_with(unsigned, :one, words) {
+  if grammar.starts_with(unsigned, :one, words, options) {
     spec one = Numeral { whole: "1", fraction: [] }
     in_word(unsigned)
     in_unit(before.at(tokens.after_word(unsigned)), sign, one, words, options)
@@ -219,8 +219,8 @@ proof fn in_iso_part(before: Reading, is_after_t: Bool, options: Options) {
 
 // ## Tokens
 
-proof fn in_separator(text: [u8], words: Vocabulary) {
-  claim same_marks(text, grammar.after_separator(text, words))
+proof fn in_separator(text: [u8], words: Vocabulary, options: Options) {
+  claim same_marks(text, grammar.after_separator(text, words, options))
 
   spec spaced = tokens.after_spaces(text)
   spec rest = if tokens.starts_with_byte(spaced, ',') {

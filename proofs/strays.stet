@@ -14,9 +14,9 @@ proof fn over_worded(before: Reading, allows_one: Bool, words: Vocabulary, optio
 
   over_part(before, allows_one, words, options)
   if grammar.worded_part(before, allows_one, words, options) is some(next) {
-    over_separator(next.rest, words)
-    spec later = next.at(grammar.after_separator(next.rest, words))
-    over_worded(later, grammar.has_separator(next.rest, words), words, options)
+    over_separator(next.rest, words, options)
+    spec later = next.at(grammar.after_separator(next.rest, words, options))
+    over_worded(later, grammar.has_separator(next.rest, words, options), words, options)
   }
 }
 
@@ -31,7 +31,7 @@ proof fn over_part(before: Reading, allows_one: Bool, words: Vocabulary, options
   spec unsigned = tokens.after_spaces(tokens.after_sign(before.rest))
   over_sign(before.rest, marks)
   over_spaces(tokens.after_sign(before.rest), marks)
-  if grammar.starts_with(unsigned, :one, words) {
+  if grammar.starts_with(unsigned, :one, words, options) {
     spec one = Numeral { whole: "1", fraction: [] }
     over_word(unsigned, marks)
     over_unit(before.at(tokens.after_word(unsigned)), sign, one, words, options)
@@ -128,8 +128,8 @@ proof fn over_digits(text: [u8], size: Int, marks: Marks) {
   if size > 0 { over_digits(text[1..], size - 1, marks) }
 }
 
-proof fn over_separator(text: [u8], words: Vocabulary) {
-  claim keeps_strays(text, grammar.after_separator(text, words), words.marks)
+proof fn over_separator(text: [u8], words: Vocabulary, options: Options) {
+  claim keeps_strays(text, grammar.after_separator(text, words, options), words.marks)
 
   spec spaced = tokens.after_spaces(text)
   spec has_comma = tokens.starts_with_byte(spaced, ',')

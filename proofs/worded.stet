@@ -78,11 +78,11 @@ proof fn listing_is_read_from(
 
   if not is_last {
     prove later == listing.gap(at + 1) + rest
-    next_item_is_found(listing, at + 1, listing.from(at + 2) + listing.ending(time))
+    next_item_is_found(listing, at + 1, listing.from(at + 2) + listing.ending(time), options)
   } else if time.size > 0 {
     prove later == " " + rest
     clock_starts_with_number(time, listing.is_negative, listing.mark())
-    gap_is_skipped(" ", rest, words)
+    gap_is_skipped(" ", rest, words, options)
   }
 
   item_is_read(before, allows_one, listing, at, later, options)
@@ -91,8 +91,9 @@ proof fn listing_is_read_from(
       prove listing.terms[..at + 1] == listing.terms + time
       doubt_is_harmless(next, listing.terms, listing.is_negative)
     } else {
-      spec is_separated = grammar.has_separator(next.rest, words)
-      prove grammar.after_separator(next.rest, words) == rest and not tokens.is_blank(next.rest)
+      spec is_separated = grammar.has_separator(next.rest, words, options)
+      prove grammar.after_separator(next.rest, words, options) == rest
+        and not tokens.is_blank(next.rest)
       prove grammar.worded(before, allows_one, words, options)
         == grammar.worded(next.at(rest), is_separated, words, options)
       if is_last {
@@ -126,36 +127,37 @@ proof fn number_is_not_iso(text: [u8]) {
   claim tokens.after_spaces(text) == text and not grammar.is_iso(text)
 }
 
-proof fn next_item_is_found(listing: Listing, at: Int, later: [u8]) {
+proof fn next_item_is_found(listing: Listing, at: Int, later: [u8], options: Options) {
   require 0 < at < listing.terms.size
 
   spec rest = listing.item(at) + later
   spec text = listing.gap(at) + rest
 
-  claim grammar.after_separator(text, listing.words) == rest
+  claim grammar.after_separator(text, listing.words, options) == rest
   claim can_follow_word(text) and not tokens.is_blank(text)
 
   if listing.style == :worded
       and at == listing.terms.size - 1
       and listing.words.joiner is some(joiner) {
-    joiner_is_skipped(joiner, rest, listing.words)
+    joiner_is_skipped(joiner, rest, listing.words, options)
   } else {
-    gap_is_skipped(listing.gap(at), rest, listing.words)
+    gap_is_skipped(listing.gap(at), rest, listing.words, options)
   }
 }
 
-proof fn gap_is_skipped(gap: [u8], rest: [u8], words: Vocabulary) {
+proof fn gap_is_skipped(gap: [u8], rest: [u8], words: Vocabulary, options: Options) {
   require gap == "" or gap == " " or gap == ", ", starts_with_number(rest)
 
-  claim grammar.after_separator(gap + rest, words) == rest and not tokens.is_blank(gap + rest)
+  claim grammar.after_separator(gap + rest, words, options) == rest
+    and not tokens.is_blank(gap + rest)
 }
 
-proof fn joiner_is_skipped(joiner: Str, rest: [u8], words: Vocabulary) {
+proof fn joiner_is_skipped(joiner: Str, rest: [u8], words: Vocabulary, options: Options) {
   require words.reads(joiner, :joiner), starts_with_number(rest)
 
   spec text = [' '] + joiner + [' '] + rest
 
-  claim grammar.after_separator(text, words) == rest and not tokens.is_blank(text)
+  claim grammar.after_separator(text, words, options) == rest and not tokens.is_blank(text)
 
   spec later = [' '] + rest
 
@@ -191,7 +193,7 @@ proof fn item_is_read(
   spec term = listing.terms[at]
   spec word = listing.word(at)
   spec named = space(listing.style == :worded) + word + later
-  word_has_its_meaning(listing, at)
+  word_has_its_meaning(listing, at, options)
   numeral_is_exact(term, 1)
   unit_word_is_read(before.at(named), listing.style == :worded, word, later, listing.words)
   prove before.rest
@@ -202,7 +204,7 @@ proof fn item_is_read(
     not has_minutes_after_years(listing.terms)
   }
 
-  if grammar.unit_word(before.at(named), listing.words) is some((_, after)) {
+  if grammar.unit_word(before.at(named), listing.words, options) is some((_, after)) {
     spec next = Reading { ..after, signs: listing.signs_before(at + 1) }.with_part(
       term.numeral(1),
       term.unit,
@@ -213,11 +215,11 @@ proof fn item_is_read(
   }
 }
 
-proof fn word_has_its_meaning(listing: Listing, at: Int) {
+proof fn word_has_its_meaning(listing: Listing, at: Int, options: Options) {
   require 0 <= at < listing.terms.size, listing.words.has(listing.terms[at].unit)
 
   claim tokens.is_word(listing.word(at))
-  claim grammar.meaning(listing.word(at), listing.words) == :unit(listing.terms[at].unit)
+  claim grammar.meaning(listing.word(at), listing.words, options) == :unit(listing.terms[at].unit)
   claim if grammar.could_mean_months(listing.word(at), listing.terms[at].unit, listing.words) {
     listing.terms[at].unit == :minute
   }

@@ -16,13 +16,16 @@ table iso_unit(letter: Char, is_after_t: Bool) -> Unit? {
 // A word for one may start with a P too. It has a space after it, which ISO 8601 never does.
 fn Reader.is_before_iso(self, words: Vocabulary) -> Bool {
   claim result
-    == (grammar.is_iso(@scanner.rest) and not grammar.starts_with_one(@scanner.rest, words))
+    == (grammar.is_iso(@scanner.rest)
+      and not grammar.starts_with_one(@scanner.rest, words, @options))
 
   var ahead = copy @scanner
   _ = read_sign(edit ahead)
   if ahead.peek()?.lower_ascii() != 'p' { return false }
   word = read_word(edit ahead)
-  not (ahead.peek() is some(next) and next.is_space() and words.meaning(word) == :one)
+  not (ahead.peek() is some(next)
+    and next.is_space()
+    and words.meaning(word, @options.ignores_capitals) == :one)
 }
 
 fn Reader.read_iso(edit self) fails ParseError {

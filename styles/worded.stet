@@ -59,7 +59,7 @@ fn Reader.read_part(edit self, allows_one: Bool, words: Vocabulary) fails ParseE
   }
 
   // A word for one can't start as a number does.
-  prove not grammar.starts_with(unsigned, :one, words)
+  prove not grammar.starts_with(unsigned, :one, words, @options)
   prove @is_after_first_group(number, marks)
     == (marks.groups_thousands and grammar.starts_with_group(unsigned, marks))
   if @is_after_first_group(number, marks) {
@@ -100,7 +100,7 @@ fn Reader.add_with_unit(edit self, sign: Sign, number: Number, words: Vocabulary
 fn Reader.read_unit(edit self, words: Vocabulary, start: Size) -> Unit fails ParseError {
   proved require @is_past(start)
 
-  spec expected = grammar.unit_word((old self).reading(), words)
+  spec expected = grammar.unit_word((old self).reading(), words, old @options)
 
   claim if succeeds { expected == (result, @reading()) } else { expected is none }
   claim if fails error { error.points_into(@scanner.text) }
@@ -111,7 +111,7 @@ fn Reader.read_unit(edit self, words: Vocabulary, start: Size) -> Unit fails Par
   word = read_word(edit @scanner)
   if word.is_empty() { fail missing }
 
-  unit = match words.meaning(word) {
+  unit = match words.meaning(word, @options.ignores_capitals) {
     some(:unit(found)) => found
     some(:joiner) => fail missing
     some(:one) | none => fail @error(:unknown_unit, word_start)
@@ -124,8 +124,9 @@ fn Reader.read_unit(edit self, words: Vocabulary, start: Size) -> Unit fails Par
 // Between two parts there may be a comma, a joiner, both or neither. Returns whether there was
 // either.
 fn Reader.skip_separator(edit self, words: Vocabulary) -> Bool {
-  claim result == grammar.has_separator(old @scanner.rest, words)
-  claim @reading() == (old self).reading().at(grammar.after_separator(old @scanner.rest, words))
+  claim result == grammar.has_separator(old @scanner.rest, words, @options)
+  claim @reading()
+    == (old self).reading().at(grammar.after_separator(old @scanner.rest, words, @options))
 
   @skip_spaces()
   has_comma = @scanner.eat(",")
@@ -139,12 +140,12 @@ fn Reader.skip_separator(edit self, words: Vocabulary) -> Bool {
 fn Reader.eat_word(edit self, meaning: Meaning, words: Vocabulary) -> Bool {
   spec text = (old @scanner.rest).bytes
 
-  claim result == grammar.starts_with(text, meaning, words)
+  claim result == grammar.starts_with(text, meaning, words, @options)
   claim @reading() == (old self).reading().at(if result { tokens.after_word(text) } else { text })
 
   var ahead = copy @scanner
   word = read_word(edit ahead)
-  if word.is_empty() or words.meaning(word) != meaning { return false }
+  if word.is_empty() or words.meaning(word, @options.ignores_capitals) != meaning { return false }
   @scanner = ahead
   true
 }
