@@ -1,3 +1,5 @@
+import random { Rng }
+
 fn unit_of(word: Str) -> Unit? {
   if english.meaning(word) is some(:unit(unit)) { unit } else { none }
 }
@@ -97,4 +99,53 @@ test "a word for one can't be a unit too" {
   rows[Int(Unit.year)].others.push("an")
   expect Vocabulary(rows, words_for_one: ["an"]) fails :two_meanings("an")
   expect Vocabulary(rows).meaning("an") == :unit(:year)
+}
+
+// ## Ignoring capitals
+
+// Several of these have capitals of another length. The last three are the Kelvin sign, an accent
+// and the Greek iota that's written under a letter.
+const letters = "mMsSßẞiIİıσςΣαΑk\u{212a}\u{301}\u{345}"
+
+fn close_word(edit rng: Rng) -> Text {
+  chars = letters.char_list()
+  List.filled_by(rng.between(1, 3), _ => "{chars[rng.below(chars.size)]}").join("")
+}
+
+// This model searches the words as they were listed.
+fn plain_meaning(listed: [(Text, Meaning)], typed: Str, ignores_capitals: Bool) -> Meaning? {
+  if listed.first_where(((word, _)) => key(word) == key(typed)) is some(entry) { return entry.1 }
+  alike = listed.filter(((word, _)) => unicode.name_key(word) == unicode.name_key(typed))
+  meaning = (try alike.first()).1
+  if ignores_capitals and alike.all(entry => entry.1 == meaning) { meaning } else { none }
+}
+
+test "words that differ in little but their capitals match as the model says" (seed: u64) {
+  var rng = random.new(seed), listed = List<(Text, Meaning)>()
+  meanings: List<Meaning> = [:unit(:month), :unit(:day), :unit(:second), :joiner, :one]
+  while listed.size < 30 {
+    word = close_word(edit rng)
+    if listed.all(entry => key(entry.0) != key(word)) {
+      listed.push((word, meanings[listed.size % meanings.size]))
+    }
+  }
+
+  rows = needed_units.map(unit => {
+    others = words_for(listed, :unit(unit))
+    UnitWords { unit, short: others[0], singular: others[0], plural: others[0], others }
+  })
+
+  words = Vocabulary(rows, words_for(listed, :joiner), words_for_one: words_for(listed, :one))
+  for (word, _) in listed {
+    for typed in [word, unicode.upper(word), unicode.lower(word), close_word(edit rng)] {
+      for ignores_capitals in [false, true] {
+        expect (typed, words.meaning(typed, ignores_capitals))
+          == (typed, plain_meaning(listed, typed, ignores_capitals))
+      }
+    }
+  }
+}
+
+fn words_for(listed: [(Text, Meaning)], meaning: Meaning) -> List<Text> {
+  listed.filter(entry => entry.1 == meaning).map(entry => entry.0)
 }

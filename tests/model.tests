@@ -3,6 +3,7 @@
 import big { Integer, Nat }
 import random { Rng }
 import timespan { ClockStart, DecimalMark, Marks, Options, Style, Vocabulary, english }
+import unicode
 import ./helpers { pick }
 
 table Word     | spelling: Str | unit: Str     | count: Int | size: u64 {
@@ -95,7 +96,7 @@ fn Body.number(self, point: Str, separator: Str) -> Text {
   }
 }
 
-data Part { gap: Gap, sign: Sign, body: Body }
+data Part { gap: Gap, sign: Sign, body: Body, has_capitals: Bool = false }
 data IsoPart { sign: Sign, number: Number, has_comma: Bool, letter: Letter }
 
 // ## The model
@@ -203,7 +204,7 @@ fn compare_worded(parts: [Part], marks: Marks, options: Options) -> Text {
     text += part.body.number(point, separator)
     after_number = text.size
     if part.body is :amount(_, word) | :grouped(_, word) | :one(word) {
-      text += word.spelling
+      text += if part.has_capitals { unicode.upper(word.spelling) } else { word.spelling }
       if word == :m {
         doubtful_m = "ambiguous_unit at {text.size - 1}..{text.size}"
       }
@@ -225,6 +226,11 @@ fn compare_worded(parts: [Part], marks: Marks, options: Options) -> Text {
       }
 
       return expect_outcome(text, words, options, fault)
+    }
+
+    is_short_word = 1 <= text[after_number..].char_count() <= 2
+    if part.has_capitals and is_short_word and not options.ignores_capitals {
+      return expect_outcome(text, words, options, "unknown_unit at {after_number}..{text.size}")
     }
 
     model.add_part(part) catch fault {
@@ -364,7 +370,7 @@ fn likely_signs(edit rng: Rng, size: Int) -> List<Sign> {
 
 fn likely_options(edit rng: Rng) -> Options {
   clock_start: ClockStart? = if rng.chance(0.7) { pick(edit rng, ClockStart.all) } else { none }
-  Options { clock_start, splits_days: rng.chance(0.5) }
+  Options { clock_start, splits_days: rng.chance(0.5), ignores_capitals: rng.chance(0.5) }
 }
 
 fn likely_body(edit rng: Rng) -> Body {
@@ -382,8 +388,10 @@ fn compare_likely(edit rng: Rng) -> List<Text> {
   options = likely_options(edit rng)
   marks = Marks { decimal: pick(edit rng, DecimalMark.all), groups_thousands: rng.chance(0.5) }
   signs = likely_signs(edit rng, 2 + rng.below(4))
-  parts =
-    signs.map(sign => Part { gap: pick(edit rng, Gap.all), sign, body: likely_body(edit rng) })
+  parts = signs.map(sign => {
+    has_capitals = rng.chance(if options.ignores_capitals { 0.5 } else { 0.05 })
+    Part { gap: pick(edit rng, Gap.all), sign, body: likely_body(edit rng), has_capitals }
+  })
 
   var iso_parts = signs[1..].map(sign => {
     letter = pick(edit rng, Letter.all)
@@ -426,6 +434,7 @@ test "likely durations are often read, and have every fault that the model knows
     "ambiguous_comma",
     "bad_number",
     "expected_number",
+    "unknown_unit",
   ] {
     expect outcomes.count(each => each.starts_with(fault)) >= 10
   }
@@ -471,10 +480,27 @@ test "every text of up to three pieces keeps its counts apart" {
   }
 }
 
+// With English words, it can't matter whether a system has put the text in upper case.
+test "if capitals are ignored, a short jumble is read or refused as it is in lower case" {
+  lower = Set.of(pieces.map(piece => piece.lower_ascii())).keys()
+  pairs = lower.flat_map(a => lower.map(b => a + b))
+  first = each("1", "an ", "P1", "1y6")
+  for pair in pairs {
+    for last in lower {
+      text = first + pair + last
+      capitals = unicode.upper(text)
+      expect (text, outcome(capitals, english, Options { ignores_capitals: true }))
+        == (text, outcome(text))
+    }
+  }
+}
+
 test "a number, a word or a gap may be of any length" {
   zeros = "0".repeat(1_000_000)
   expect outcome("{zeros}1.5{zeros}{" ".repeat(1_000_000)}years") == "18 0 0"
   expect outcome("1.5{zeros}1h") == "inexact nanoseconds at 0..1000005"
   expect outcome("1{zeros}h") == "overflow at 0..1000002"
   expect outcome("1{"é".repeat(100_000)}") == "unknown_unit at 1..200001"
+  expect outcome("1{"É".repeat(100_000)}", english, Options { ignores_capitals: true })
+    == "unknown_unit at 1..200001"
 }
