@@ -1,6 +1,6 @@
 // The rules that users rely on, proved of the real `parse` and `print`. Nothing imports this file.
 
-part proofs/marks, proofs/strays
+part proofs/capitals, proofs/marks, proofs/strays
 
 import ./grammar { Reading }
 import ./marks { Marks }
@@ -16,6 +16,16 @@ pub fn read_back(span: Span, style: Style, words: Vocabulary, options: Options) 
 
   text = timespan.print(span, style, words)
   timespan.parse(text, words, options)
+}
+
+// A text that's read when capitals matter gives the same counts when they're ignored.
+pub fn read_both_ways(text: Str, words: Vocabulary, options: Options) -> (Span, Span)? {
+  claim succeeds and if result is some((heeded, ignored)) { heeded == ignored }
+
+  heeding = Options { ..options, ignores_capitals: false }
+  span = timespan.parse(text, words, heeding) catch _ { return none }
+  proof same_parts(text, words, heeding)
+  (span, timespan.parse(text, words, Options { ..options, ignores_capitals: true }))
 }
 
 // The other claims take each unit's count and size from the same table as the code does.
@@ -46,11 +56,16 @@ pub proof fn counts_stay_apart(part: Part, count: Count) {
 // share.
 
 // Nothing that's written around a bare 1:30 gets it read, unless the caller says how it starts.
-pub fn read_bare_clock(text: Str, words: Vocabulary, splits_days: Bool) -> Span {
+pub fn read_bare_clock(
+  text: Str,
+  words: Vocabulary,
+  splits_days: Bool,
+  ignores_capitals: Bool,
+) -> Span {
   claim if text.bytes.count_of(':') == 1 { fails }
 
-  proof colons_come_in_pairs(text, words, Options { splits_days })
-  timespan.parse(text, words, Options { splits_days })
+  proof colons_come_in_pairs(text, words, Options { splits_days, ignores_capitals })
+  timespan.parse(text, words, Options { splits_days, ignores_capitals })
 }
 
 // A minus is never dropped, wherever it's written.
