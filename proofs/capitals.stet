@@ -11,12 +11,10 @@ proof fn same_parts(text: [u8], words: Vocabulary, options: Options) {
 
   spec start = grammar.first_reading(tokens.after_spaces(text))
   spec unsigned = tokens.after_sign(start.rest)
-  same_meaning(tokens.first_word(unsigned), words, options)
   same_worded(start, true, words, options)
   if grammar.iso(start, options) is not none {
     spec signs = grammar.iso_signs(tokens.first_sign(start.rest))
     spec after_p = Reading { ..start, rest: unsigned[1..], signs }
-    same_iso_parts(after_p, false, options)
     iso_has_no_space(unsigned, after_p, options)
   }
 }
@@ -38,7 +36,8 @@ proof fn same_worded(before: Reading, allows_one: Bool, words: Vocabulary, optio
   if grammar.worded_part(before, allows_one, words, options) is some(next) {
     spec later = next.at(grammar.after_separator(next.rest, words, options))
     spec is_separated = grammar.has_separator(next.rest, words, options)
-    same_separator(next.rest, words, options)
+
+    // A joiner that's only found by ignoring capitals would otherwise start the next part.
     unknown_word_is_refused(later, is_separated, words, options)
     same_worded(later, is_separated, words, options)
   }
@@ -74,30 +73,11 @@ proof fn same_unit(
   claim if grammar.with_unit(before, sign, numeral, words, options) is some(next) {
     grammar.with_unit(before, sign, numeral, words, ignoring(options)) == next
   }
-
-  same_meaning(tokens.first_word(tokens.after_spaces(before.rest)), words, options)
 }
 
 spec fn starts_with_unknown_word(text: [u8], words: Vocabulary, options: Options) -> Bool {
   word = tokens.first_word(text)
   word.size > 0 and grammar.meaning(word, words, options) is none
-}
-
-// A joiner that's only found by ignoring capitals would otherwise be left to start the next part.
-proof fn same_separator(text: [u8], words: Vocabulary, options: Options) {
-  spec rest = grammar.after_separator(text, words, options)
-
-  claim if not starts_with_unknown_word(rest, words, options) {
-    grammar.after_separator(text, words, ignoring(options)) == rest
-      and grammar.has_separator(text, words, ignoring(options))
-        == grammar.has_separator(text, words, options)
-  }
-
-  spec spaced = tokens.after_spaces(text)
-  same_meaning(tokens.first_word(spaced), words, options)
-  if tokens.starts_with_byte(spaced, ',') {
-    same_meaning(tokens.first_word(tokens.after_spaces(spaced[1..])), words, options)
-  }
 }
 
 proof fn unknown_word_is_refused(
@@ -111,22 +91,7 @@ proof fn unknown_word_is_refused(
   }
 }
 
-// ## ISO 8601
-
-proof fn same_iso_parts(before: Reading, was_after_t: Bool, options: Options) {
-  decreases before.rest.size
-
-  claim grammar.iso_parts(before, was_after_t, ignoring(options))
-    == grammar.iso_parts(before, was_after_t, options)
-
-  spec has_t = not was_after_t and tokens.starts_with_letter(before.rest, 't')
-  spec marked = if has_t { before.at(before.rest[1..]) } else { before }
-  if grammar.iso_part(marked, was_after_t or has_t, options) is some(next) {
-    same_iso_parts(next, was_after_t or has_t, options)
-  }
-}
-
-// So its P or PT can't turn into a word for one.
+// No space follows the P or PT of ISO 8601, so they can't turn into a word for one.
 proof fn iso_has_no_space(text: [u8], after_p: Reading, options: Options) {
   require tokens.starts_with_letter(text, 'p'), after_p.rest == text[1..]
   require grammar.iso_parts(after_p, false, options) is not none
