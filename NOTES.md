@@ -2,6 +2,7 @@
 
 ## Open questions about the spec
 - With `ignores_capitals`, should a word for months be doubted where minutes would fit? If a table has `M` for months and `m` for minutes, `1H30M` is an hour and 30 months, though it may be `1h30m` put in upper case. German `1 Std 30 m` is too, if the table has `M` and `Min`. For now both are read, since a word for months is never doubted, and a printed `30M` has to read back.
+- Does "must still build unchanged" cover a program that takes `Options` apart by a pattern with no `..`? Stet stops such a pattern at any new field, so it needs `ignores_capitals: _`. For now the choice is a field, like the other two. Programs that make, pass or read options build as before.
 
 ## Rules that must always hold
 1. Whatever I print, in any style and with any marks, plural rule and words, reads back as the same three counts.
@@ -33,8 +34,7 @@
 - Printing uses the longest units that the table has, so 30 days is `4w2d` in English. What's too small for them is a fraction of the smallest. ISO 8601 is printed without weeks.
 - The clock style leaves the clock out if there are months or days but no time.
 - A few word is read, matched and checked like the row's others, so one for months can make a word for minutes doubtful.
-- With `ignores_capitals`, a unit word, few word, joiner or word for one of one or two characters matches in any capitals, by the rules for longer words. That holds even if its capitals have another length, as `aß` and `ASS` do.
+- With `ignores_capitals`, a word matches even if its capitals have another length, as `aß` and `ASS` do.
 - A spelling that the table knows without `ignores_capitals` keeps that meaning with it, wherever it stands. So if `y` is a joiner and `Y` is years, `1H Y 2S` is refused.
-- Any other spelling that matches words with different meanings is refused, with the same error as without the choice. So if `ms` and `Ms` differ, `1MS` is an unknown unit.
-- A word for minutes is doubted in whatever capitals it's read. So with `ignores_capitals`, `1Y6M` is refused as `1y6m` is, and `6M` is six minutes.
+- Any other spelling that matches words with different meanings is refused as a word that the table doesn't have. So if `ms` and `Ms` differ, `1MS` is an unknown unit.
 - The worded style puts the table's first joiner before the last part, and commas elsewhere.

@@ -37,6 +37,22 @@ demo/main.stet shows any text in every style, or underlines its fault: `stet bui
 
 A year is 12 months, and a week is 7 days. A fraction is carried within its own count, so `1.5y` is 18 months and `1.5mo` is refused. `1.5d` is refused too, because a calendar day isn't always 24 hours. With `Options { splits_days: true }`, it's a day and 12 hours.
 
+## Capitals
+A word of one or two characters has to match in case, and a longer one doesn't. So `2 Hrs` is read, and `1H30M` isn't. With `ignores_capitals`, short words are read in any capitals too. That goes for all the words of any table, and works with the other options.
+
+```stet
+import me/timespan { Options, english }
+
+fn main() {
+  span = timespan.parse("1H30M", english, Options { ignores_capitals: true })
+  Console.print(timespan.print(span, :worded, english))  // 1 hour and 30 minutes
+}
+```
+
+In English, `M` is then the same as `m`. So `6M` is six minutes and never six months, and `1Y6M` is refused.
+
+If your table tells two words apart by their capitals alone, such as `M` for months and `m` for minutes, each keeps its meaning, and `1H30M` has 30 months. A spelling that could be either of two words, as `MS` could be `Ms` or `ms`, is still refused.
+
 ## Errors
 A `ParseError` has a `problem`, and the byte offsets `start` and `end` of the first fault that was found.
 
@@ -100,13 +116,14 @@ Everything after the rows is optional.
 
 **Words for one** are read in the first part, or after a comma or a joiner. So `an hour and a minute` is read, and `8 hours a day` isn't. They're never printed. `english` has `a`, `A`, `an`, `An` and `one`, but a table that you make from `english_rows()` has only those that you give it.
 
-Words of one or two characters have to match in case, and longer ones don't. Capitals follow Unicode's default rules, so if they're spelled differently, as the Turkish `YIL` and the Greek `ΜΗΝΕΣ` are, list them in `others`. A table is refused if a word has two meanings, or has an ASCII digit, a space or one of `+ - − . , :` in it.
+Capitals follow Unicode's default rules, so if they're spelled differently, as the Turkish `YIL` and the Greek `ΜΗΝΕΣ` are, list them in `others`. A table is refused if a word has two meanings, or has an ASCII digit, a space or one of `+ - − . , :` in it.
 
 ## What's proved, and what's tested
 These are proved of `parse` and `print`, for every text, span, table and choice of options. The claims are in timespan.stet and proved.stet.
 - **Every printed duration reads back** as the same three counts, in all four styles, with any marks, plural rule and words.
 - **`parse` returns the exact total of the parts that a text spells,** however many digits they have. grammar.stet says which parts those are.
 - **It refuses a text only if it has to:** grammar.stet finds it malformed, ambiguous or mixed in sign, a unit is repeated, a fraction isn't exact, or a count would overflow. It refuses all of those.
+- **Ignoring capitals only adds to what's read.** A text that's read without `ignores_capitals` gives the same counts with it.
 - **The counts stay apart.** Years and months add only to the months, weeks and days to the days, and the rest to the nanoseconds, each at its usual size. The exception is that with `splits_days`, the fraction of a day or a week can add less than 24 hours of time.
 - **A bare 1:30 isn't read.** Without `clock_start`, any text with just one colon is refused.
 - **A stray mark isn't read.** Outside ISO 8601, a text is refused if the mark that isn't your decimal one stands between two digits, unless your table groups thousands and exactly three digits follow it. The other rules for marks and groups are in grammar.stet.
@@ -116,9 +133,9 @@ These are proved of `parse` and `print`, for every text, span, table and choice 
 
 The proofs stop here, and the rest is only tested:
 - That grammar.stet is the right grammar. It restates the rules for each style, for marks, for words for one and for the other ambiguous forms, such as `1y6m`, so it could share a mistake with the reader.
-- What the grammar and the reader both use: which characters make a word, how a table matches a word, and which words could mean months. They also share the rule for signs, which is proved never to overrule one that's written.
+- What the grammar and the reader both use: which characters make a word, how a table matches a word (with `ignores_capitals` or without), and which words could mean months. They also share the rule for signs, which is proved never to overrule one that's written.
 - Which problem an error names, and that its offsets mark the right place. The step that adds up the parts is proved to name only a true problem, but that isn't followed out to `parse`.
 - Which tables are accepted, and that their `others` are read.
 - Which of the texts that would read back gets printed, such as `1 hour` and not `60 minutes`. That includes the plural rules.
 
-The tests compare the reader with a separate big-integer model, on words, clocks and ISO 8601, with a sign on each part, with groups and words for one, and with every option and choice of marks. They compare the counts, or the problem and its place. They also print and read spans in every style, with generated tables that leave units out and have words that are close to one another. Four more look for mistakes that the grammar could share: they put a stray comma or period all through a printed span, try some 4,000 numbers with up to three marks in them, try an `m` in every order of seven units, and change which of a row's words are printed. The plural rules are compared with a model that goes by the printed digits.
+The tests compare the reader with a separate big-integer model, on words, clocks and ISO 8601, with a sign on each part, with groups, capitals and words for one, and with every option and choice of marks. They compare the counts, or the problem and its place. They also print and read spans in every style, with generated tables that leave units out and have words that are close to one another. Four more look for mistakes that the grammar could share: they put a stray comma or period all through a printed span, try some 4,000 numbers with up to three marks in them, try an `m` in every order of seven units, and change which of a row's words are printed. The plural rules are compared with a model that goes by the printed digits. Matching is compared with a search of the listed words, in tables whose words differ in little but their capitals, and some 100,000 jumbles have to get the same answer in upper case as in lower.
