@@ -119,23 +119,29 @@ Everything after the rows is optional.
 Capitals follow Unicode's default rules, so if they're spelled differently, as the Turkish `YIL` and the Greek `ΜΗΝΕΣ` are, list them in `others`. A table is refused if a word has two meanings, or has an ASCII digit, a space or one of `+ - − . , :` in it.
 
 ## What's proved, and what's tested
-These are proved of `parse` and `print`, for every text, span, table and choice of options. The claims are in timespan.stet and proved.stet.
-- **Every printed duration reads back** as the same three counts, in all four styles, with any marks, plural rule and words.
-- **`parse` returns the exact total of the parts that a text spells,** however many digits they have. grammar.stet says which parts those are.
-- **It refuses a text only if it has to:** grammar.stet finds it malformed, ambiguous or mixed in sign, a unit is repeated, a fraction isn't exact, or a count would overflow. It refuses all of those.
+These are proved of `parse` and `print`, for every text, span, table and choice of options. The claims are in timespan.stet and proved.stet. Some rely on the grammar in grammar.stet, which is a separate description of how a text divides into parts, such as `1h` and `30m`.
+- **Every printed duration reads back** as the same three counts, in all four styles, if you read it with the same table.
+- **`parse` returns the exact total of the parts** that the grammar finds, however many digits they have.
+- **A text is refused for these reasons, and no others:** the grammar finds it malformed, ambiguous or mixed in sign, a unit is repeated, a fraction isn't exact, or a count would overflow.
 - **Ignoring capitals only adds to what's read.** A text that's read without `ignores_capitals` gives the same counts with it.
 - **The counts stay apart.** Years and months add only to the months, weeks and days to the days, and the rest to the nanoseconds, each at its usual size. The exception is that with `splits_days`, the fraction of a day or a week can add less than 24 hours of time.
 - **A bare 1:30 isn't read.** Without `clock_start`, any text with just one colon is refused.
-- **A stray mark isn't read.** Outside ISO 8601, a text is refused if the mark that isn't your decimal one stands between two digits, unless your table groups thousands and exactly three digits follow it. The other rules for marks and groups are in grammar.stet.
-- **A minus isn't dropped.** If a text with a `-` in it is read, none of its counts is positive. No Span has counts of opposite signs.
+- **A stray point or comma isn't read.** Outside ISO 8601, a text is refused if the one that isn't the table's decimal mark stands between two digits, unless the table groups thousands and exactly three digits follow it.
+- **A minus isn't dropped.** If a text with an ASCII `-` in it is read, none of its counts is positive. No Span has counts of opposite signs.
 - **You can slice the text by an error's offsets.** They're inside it and between characters, and they mark something unless they're at its end.
 - **Both calls finish, and never panic,** as long as memory lasts. How long they take isn't proved.
 
 The proofs stop here, and the rest is only tested:
-- That grammar.stet is the right grammar. It restates the rules for each style, for marks, for words for one and for the other ambiguous forms, such as `1y6m`, so it could share a mistake with the reader.
-- What the grammar and the reader both use: which characters make a word, how a table matches a word (with `ignores_capitals` or without), and which words could mean months. They also share the rule for signs, which is proved never to overrule one that's written.
-- Which problem an error names, and that its offsets mark the right place. The step that adds up the parts is proved to name only a true problem, but that isn't followed out to `parse`.
-- Which tables are accepted, and that their `others` are read.
-- Which of the texts that would read back gets printed, such as `1 hour` and not `60 minutes`. That includes the plural rules.
+- **That the grammar is right,** including which texts it finds ambiguous. It restates the rules for each style, for marks and groups, for the Unicode minus, for words for one and for forms such as `1y6m`, so it could share a mistake with the reader.
+- **Making a table:** which tables are accepted, and that a table keeps the words, marks and plural rule that you gave it.
+- **Matching a word:** which characters make one, which of the table's words it matches (with `ignores_capitals` or without), and whether it could mean months.
+- **Which signs count as mixed,** as those in `-1h 30m -5s` do.
+- **Which problem an error names,** and that its offsets mark the right place.
+- **Which text is printed,** of those that would read back, such as `1 hour` and not `60 minutes`. That includes the plural rules.
 
-The tests compare the reader with a separate big-integer model, on words, clocks and ISO 8601, with a sign on each part, with groups, capitals and words for one, and with every option and choice of marks. They compare the counts, or the problem and its place. They also print and read spans in every style, with generated tables that leave units out and have words that are close to one another. Four more look for mistakes that the grammar could share: they put a stray comma or period all through a printed span, try some 4,000 numbers with up to three marks in them, try an `m` in every order of seven units, and change which of a row's words are printed. The plural rules are compared with a model that goes by the printed digits. Matching is compared with a search of the listed words, in tables whose words differ in little but their capitals, and some 100,000 jumbles have to get the same answer in upper case as in lower.
+The main tests are these:
+- They compare the reader's counts, or its problem and place, with a separate big-integer model. That covers words, clocks, ISO 8601, signs, groups, capitals and words for one, with every option and choice of marks.
+- They print and read spans in every style, with generated tables that leave units out and have words that are close to one another.
+- To find mistakes that the grammar could share, they put a stray comma or period all through a printed span, try some 4,000 numbers with up to three marks in them, try an `m` in every order of seven units, and change which of a row's words are printed.
+- They compare the plural rules with a model that goes by the printed digits.
+- They compare matching with a search of the listed words, in tables whose words differ in little but their capitals. With `ignores_capitals`, some 100,000 jumbled texts have to get the same answer in upper case as in lower.
