@@ -19,3 +19,21 @@ README.md or NOTES.md already names each of these. I saw each happen, and each c
 
 ### What's called proved
 Each rule in the README has its claim, but one gap wasn't named: nothing claims that a table keeps what it was given. In a scratch copy, I made `Vocabulary.new` ignore the decimal comma and take words for one as joiners. All 197 claims were still proved, and the tests caught both slips. Also, the claim that a minus isn't dropped covers only the ASCII one, and leaves `−` to the grammar.
+
+## 2027-01-06, at a8b3d89
+**I found no bug in the package, and a small one in the demo.** I looked where the review above didn't, through separate programs that import the package:
+- Older versions. With `ignores_capitals` off, 352,600 generated texts got the same counts, error and printed text as at 438597b. So did 338,000 as at f29094c, with tables that use nothing newer.
+- 12,000 generated tables. Each was accepted or refused as a separate model says. In the 6,400 that were accepted, every listed word kept its meaning with `ignores_capitals` and without, and reversing the rows changed nothing.
+- 80,000 durations printed by Go's `Duration`, Java's `Duration` and `Period`, and Python's `timedelta`. With `english`, each was read exactly, except Java's mixed signs and Python's negative ones, which were refused as documented.
+- JavaScript and WebAssembly builds, and eight tasks that share a table. Each agreed with the plain native build on 134,642 texts, which included every unit at the edge of overflow.
+- Tables of up to a million words. The time grew in step with the size, to 1 s.
+- Some 150 odd texts by hand, such as ranges, times of day, lists and invisible characters, and the demo with odd arguments.
+
+### Bug
+1. **The demo underlines the wrong place after wide spaces or a tab.** Run `tmp/demo '1h　30m　2h'`, whose spaces are U+3000, as a Japanese keyboard types them. The README says that the demo underlines the fault, so `^^` should be under `2h`, nine columns in. It's seven columns in, under the space. With `$'1h\t2h'`, it's under the tab. The package's byte offsets aren't at fault.
+
+### For the owner to decide
+NOTES.md already names each of these, and I saw each happen. The worst is first. The five above are still open.
+1. **Minutes can be read as months without `ignores_capitals` too.** With a French table that has `m` for months and `min` for minutes, `1h30m` is 30 months and an hour, and `5m30s` is 5 months and 30 seconds. An answer to the first question above that only covers capitals would leave these.
+2. **A leading minus covers later words, though not a later clock.** `-1 day, 23:00:00` is refused, since it could be minus 1 hour or minus 47. But `-1 day, 23 hours` is read as minus a day and minus 23 hours, though a program that prints each count with its own sign would mean plus 23. The worded style prints negative durations this way, so it would have to change too.
+3. **A zero can make signs mixed.** `P-1D` is minus a day. With every field written out, as `P0Y0M-1DT0H0M0S`, it's refused for mixed signs, though it has only one meaning.
