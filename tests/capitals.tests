@@ -115,7 +115,7 @@ test "words that differ only in capitals keep their meanings" (span: Span, style
   rows[Int(Unit.month)].short = "M"
   words = Vocabulary(rows, ["y"])
   expect counts_with(words, "1Y 2M 3D y 4m", ignoring) == (14, 3, 4 * minute)
-  expect counts_with(words, "1H30M", ignoring) == (30, 0, hour)
+  expect refusal_with(words, "1H30M", ignoring) == (:ambiguous_unit, "1H30[M]")
   expect refusal_with(words, "1H Y 2S", ignoring) == (:expected_number, "1H [Y] 2S")
   expect timespan.parse(timespan.print(span, style, words), words, ignoring) == span
 }
@@ -129,5 +129,5 @@ test "a spelling that could be either of two words is refused" {
 
 test "a table's capitals are read in lower case, even those for months" {
   expect counts_with(full_german(), "2m 3t 4S", ignoring) == (2, 3, 4 * second)
-  expect counts_with(full_german(), "1 Std 30 m", ignoring) == (30, 0, hour)
+  expect refusal_with(full_german(), "1 Std 30 m", ignoring) == (:ambiguous_unit, "1 Std 30 [m]")
 }

@@ -1,5 +1,5 @@
 import random { Rng }
-import timespan { Marks, Options, PluralRule, Problem, Span, UnitWords, Vocabulary, english }
+import timespan { Marks, Options, PluralRule, Problem, Span, Unit, UnitWords, Vocabulary, english }
 
 pub const second = 1_000_000_000
 pub const minute = 60 * second
@@ -66,6 +66,27 @@ pub fn full_german() -> Vocabulary {
   Vocabulary(rows, ["und"], Marks { decimal: :comma, groups_thousands: true }, words_for_one: [
     "ein", "eine",
   ])
+}
+
+// Its m is months.
+pub fn french() -> Vocabulary {
+  rows = [
+    UnitWords { unit: :year, short: "a", singular: "an", plural: "ans" },
+    UnitWords { unit: :month, short: "m", singular: "mois", plural: "mois" },
+    UnitWords { unit: :day, short: "j", singular: "jour", plural: "jours" },
+    UnitWords { unit: :hour, short: "h", singular: "heure", plural: "heures" },
+    UnitWords { unit: :minute, short: "min", singular: "minute", plural: "minutes" },
+    UnitWords { unit: :second, short: "s", singular: "seconde", plural: "secondes" },
+  ]
+
+  Vocabulary(rows, ["et"], Marks { decimal: :comma })
+}
+
+// The English rows, with another short word for months.
+pub fn english_with_months(short: Str) -> Vocabulary {
+  var rows = timespan.english_rows()
+  rows[Int(Unit.month)].short = short
+  Vocabulary(rows)
 }
 
 pub fn japanese() -> Vocabulary {
