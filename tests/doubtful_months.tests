@@ -1,6 +1,7 @@
 // Some tables have a word for months that's also how a word for minutes begins.
 
-import timespan { Options, Problem, Span, Style }
+import timespan { Options, Problem, Span, Style, Unit, UnitWords, Vocabulary }
+import unicode
 import ./helpers {
   counts_with, english_with_months, french, full_german, german, hour, minute, refusal_with, second,
 }
@@ -81,4 +82,76 @@ test in_german {
 test "months are kept from being printed where minutes would be" {
   expect timespan.print(Span(-18, 0, -30 * second), :compact, french()) == "-1a6m0j30s"
   expect timespan.print(Span(30, 0, hour), :compact, full_german()) == "30M1Std"
+}
+
+// ## Any table
+
+// Returns every way to cut a word short, or not to, in upper case and in lower.
+fn beginnings(word: Str) -> List<Text> {
+  var all = List<Text>()
+  for size in 1..=word.char_count() {
+    all.append([unicode.lower(word.first_chars(size)), unicode.upper(word.first_chars(size))])
+  }
+
+  all
+}
+
+// Returns a row that has the word in one of its five places, and the filler in the rest.
+fn row_with(unit: Unit, word: Str, place: Int, filler: Str) -> UnitWords {
+  words: List<Text> = List.filled_by(5, at => if at == place { copy word } else { copy filler })
+  UnitWords {
+    unit,
+    short: words[0],
+    singular: words[1],
+    plural: words[2],
+    few: words[3],
+    others: [words[4]],
+  }
+}
+
+// This goes by what a writer could have meant, and not by the reader's rule.
+test "minutes in a longer time are never read as months, however their word is cut short" {
+  word = each("Minute", "хвилина", "分钟")
+  others = timespan.english_rows().filter(row => row.unit is not :month | :minute)
+  minutes = row_with(:minute, word, each(0..5), "x")
+  place = each(0..5)
+  options = either_way()
+  for months in beginnings(word) {
+    words = Vocabulary(
+      others + [minutes, row_with(:month, months, place, "z")]
+    ) catch :two_meanings(_) {
+      continue
+    }
+
+    for typed in beginnings(word) {
+      for (before, after) in [("1h", ""), ("", "5s"), ("", "5ns"), ("2d ", ""), ("1w 1h ", " 5s")] {
+        text = "{before}30{typed}{after}"
+        span = timespan.parse(text, words, options) catch _ { continue }
+        expect (text, span.months) == (text, 0)
+      }
+    }
+  }
+}
+
+// The two tables differ only in a word that's doubtful in one of them.
+test "zero days are printed after months just where the text would be refused without them" {
+  style = each(Style.all)
+  sign = each(1, -1)
+  rows = timespan.english_rows().filter(row => row.unit != :month)
+  (clear, doubtful) = (row_with(:month, "Mz", 0, "Mz"), row_with(:month, "M", 0, "M"))
+  (clear_words, words) = (Vocabulary(rows + [clear]), Vocabulary(rows + [doubtful]))
+  with_zero = if style == :worded { "M, 0 days" } else { "M0d" }
+  for choice in 0..1 << Unit.all.size {
+    var totals = [0; 3]
+    for at, unit in Unit.all {
+      if ((choice >> at) & 1) == 1 { totals[Int(unit.count)] += sign * unit.size }
+    }
+
+    span = Span(totals[0], totals[1], totals[2])
+    usual = timespan.print(span, style, clear_words)
+    is_refused = refusal_with(words, usual.replace("Mz", "M")) is not none
+    printed = timespan.print(span, style, words)
+    expect printed == usual.replace("Mz", if is_refused { with_zero } else { "M" })
+    expect timespan.parse(printed, words) == span
+  }
 }

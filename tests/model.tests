@@ -2,13 +2,14 @@
 
 import big { Integer, Nat }
 import random { Rng }
-import timespan { ClockStart, DecimalMark, Marks, Options, Style, Vocabulary, english }
+import timespan { ClockStart, DecimalMark, Marks, Options, Style, Unit, Vocabulary, english }
 import unicode
 import ./helpers { pick }
 
 table Word     | spelling: Str | unit: Str     | count: Int | size: u64 {
   years        | "years"       | "year"        | 0          | 12
   months       | "mo"          | "month"       | 0          | 1
+  mi           | "mi"          | "month"       | 0          | 1
   weeks        | "w"           | "week"        | 1          | 7
   days         | "Days"        | "day"         | 1          | 1
   hours        | "h"           | "hour"        | 2          | 3_600_000_000_000
@@ -124,6 +125,15 @@ fn Model.has_clear_minutes(self) -> Bool {
     and after?.contains("year") == false
 }
 
+// With no minutes, nothing but years may come before the months, and no seconds or less right
+// after.
+fn Model.has_clear_months(self) -> Bool {
+  (before, after) = @units.join(" ").cut_text("month")
+  @has_any(["minute"])
+    or (before.words().all(unit => unit == "year")
+      and after?.words().first()?.ends_with("second") != true)
+}
+
 fn Model.counts(self) -> Text { "{@totals[0]} {@totals[1]} {@totals[2]}" }
 
 // A minus goes on no part, on every part, or where that's allowed, on the first alone.
@@ -186,12 +196,24 @@ fn Model.add_part(edit self, part: Part) {
 }
 
 // ## Comparing
-// These two compare the text after each of its parts, and return the last outcome.
 
+// No English word for months is doubtful, so parts that use mi get a table that has it.
+fn table_for(parts: [Part], marks: Marks) -> Vocabulary {
+  if not parts.any(part => part.body is :amount(_, :mi) | :grouped(_, :mi) | :one(:mi)) {
+    return english.with_marks(marks)
+  }
+
+  var rows = timespan.english_rows()
+  rows[Int(Unit.month)].others.push("mi")
+  Vocabulary(rows, ["and"], marks, words_for_one: ["one"])
+}
+
+// This and the next compare the text after each of its parts, and return the last outcome.
 fn compare_worded(parts: [Part], marks: Marks, options: Options) -> Text {
-  words = english.with_marks(marks)
+  words = table_for(parts, marks)
   (point, separator) = if marks.decimal == :point { (".", ",") } else { (",", ".") }
-  var model = Model { options }, text = "", expected = "", doubtful_m: Text? = none
+  var model = Model { options }, text = "", expected = ""
+  var doubtful_m: Text? = none, doubtful_mi: Text? = none
   for at, part in parts {
     if at > 0 { text += part.gap.spelling }
 
@@ -205,9 +227,9 @@ fn compare_worded(parts: [Part], marks: Marks, options: Options) -> Text {
     after_number = text.size
     if part.body is :amount(_, word) | :grouped(_, word) | :one(word) {
       text += if part.has_capitals { unicode.upper(word.spelling) } else { word.spelling }
-      if word == :m {
-        doubtful_m = "ambiguous_unit at {text.size - 1}..{text.size}"
-      }
+      doubt = "ambiguous_unit at {after_number}..{text.size}"
+      if word == :m { doubtful_m = doubt }
+      if word == :mi { doubtful_mi = doubt }
     }
 
     if part.body is :one(_) and at > 0 and part.gap is :nothing | :space {
@@ -241,6 +263,7 @@ fn compare_worded(parts: [Part], marks: Marks, options: Options) -> Text {
       and not model.has_any(["month"])
       and not model.has_clear_minutes()
     expected = if could_be_months and doubtful_m is some(fault) { fault } else { model.counts() }
+    if doubtful_mi is some(fault) and not model.has_clear_months() { expected = fault }
     _ = expect_outcome(text, words, options, expected)
   }
 
