@@ -1,8 +1,7 @@
 # Notes
 
 ## Open questions about the spec
-- With `ignores_capitals`, should a word for months be doubted where minutes would fit? If a table has `M` for months and `m` for minutes, `1H30M` is an hour and 30 months, though it may be `1h30m` put in upper case. German `1 Std 30 m` is too, if the table has `M` and `Min`. For now both are read, since a word for months is never doubted, and a printed `30M` has to read back.
-- Does "must still build unchanged" cover a program that takes `Options` apart by a pattern with no `..`? Stet stops such a pattern at any new field, so it needs `ignores_capitals: _`. For now the choice is a field, like the other two. Programs that make, pass or read options build as before.
+None.
 
 ## Rules that must always hold
 1. Whatever I print, in any style and with any marks, plural rule and words, reads back as the same three counts.
@@ -12,8 +11,8 @@
 5. A repeated unit or mixed signs are refused, and each error points to the place in the text.
 6. No text can crash or hang my program.
 7. Outside ISO 8601, a point or a comma between two digits means just what my table says, or the text is refused.
-8. A table that has no marks, plural rule, few words or words for one reads, refuses and prints exactly as it did before tables could have them, unless I ignore capitals.
-9. Unless I set `ignores_capitals`, every text is read or refused exactly as it was before that choice existed. The choice has no bearing on which tables are accepted, or on what they print.
+8. A table that has no marks, plural rule, few words or words for one reads, refuses and prints exactly as it did before tables could have them, unless I ignore capitals or it has a doubtful word for months.
+9. Unless I set `ignores_capitals`, every text is read or refused exactly as it was before that choice existed, apart from doubtful words for months. The choice has no bearing on which tables are accepted, or on what they print.
 10. An error marks its place in the text just as it was typed.
 
 ## Other rules
@@ -29,11 +28,13 @@
 - A bad number's error marks the whole number or clock, with its sign. If a clock has another fault in an earlier field, that's reported instead.
 - A word for one needs a space and then a unit word. One that starts with a P is read like any other, and never keeps ISO 8601 from being read.
 - A clock's first field may be any size. The others have two digits, from 00 to 59, and only the last may have a fraction. A clock counts as giving each of its units, so `1:05:30 2s` repeats seconds.
-- A word for minutes that also begins any of the table's words for months is refused if the text has years, weeks or days but no months, unless it comes right after weeks, days or hours, with no shorter unit before those and no years after it. So `3d6m` and `1h30m 3d` are read, `6m3d` and `3d6m1y` aren't, and a year and six minutes prints as `1y0d6m`. A word for months is never doubted, so if a table's `m` means months, `1h30m` is an hour and 30 months.
+- A word for minutes that also begins any of the table's words for months is refused if the text has years, weeks or days but no months, unless it comes right after weeks, days or hours, with no shorter unit before those and no years after it. So `3d6m` and `1h30m 3d` are read, `6m3d` and `3d6m1y` aren't, and a year and six minutes prints as `1y0d6m`.
+- A word for months is doubtful if, capitals aside, it is or begins any of the table's words for minutes. In a text with no minutes and no clock, it's refused if any unit shorter than a month comes before it, or if the part right after it is seconds or shorter. Zero days are printed after the months just where the text would otherwise be refused.
+- A doubtful word is only blamed if the text has no other fault.
 - ISO 8601 is read in either case, and any part may have a fraction. Its alternative form, `P0001-02-03`, isn't read.
 - Printing uses the longest units that the table has, so 30 days is `4w2d` in English. What's too small for them is a fraction of the smallest. ISO 8601 is printed without weeks.
 - The clock style leaves the clock out if there are months or days but no time.
-- A few word is read, matched and checked like the row's others, so one for months can make a word for minutes doubtful.
+- A few word is read, matched and checked like the row's others, so it can be doubtful, or make another word so.
 - With `ignores_capitals`, a word matches even if its capitals have another length, as `aß` and `ASS` do.
 - A spelling that the table knows without `ignores_capitals` keeps that meaning with it, wherever it stands. So if `y` is a joiner and `Y` is years, `1H Y 2S` is refused.
 - Any other spelling that matches words with different meanings is refused as a word that the table doesn't have. So if `ms` and `Ms` differ, `1MS` is an unknown unit.

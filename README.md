@@ -51,7 +51,7 @@ fn main() {
 
 In English, `M` is then the same as `m`. So `6M` is six minutes and never six months, and `1Y6M` is refused.
 
-If your table tells two words apart by their capitals alone, such as `M` for months and `m` for minutes, each keeps its meaning, and `1H30M` has 30 months. A spelling that could be either of two words, as `MS` could be `Ms` or `ms`, is still refused.
+If your table tells two words apart by their capitals alone, such as `M` for months and `m` for minutes, each keeps its meaning. So `1Y6M` is 18 months, and `1H30M` is refused, as "Months or minutes" explains below. A spelling that could be either of two words, as `MS` could be `Ms` or `ms`, is still refused.
 
 ## Errors
 A `ParseError` has a `problem`, and the byte offsets `start` and `end` of the first fault that was found.
@@ -66,7 +66,7 @@ A `ParseError` has a `problem`, and the byte offsets `start` and `end` of the fi
 | `bad_number` | `1.5 Stunden` with a decimal comma, or `1,5 h` with grouping |
 | `ambiguous_clock` | `1:30` could start with hours or minutes. |
 | `ambiguous_comma` | `1,500 ms` could be 1500 or 1.5, if the table has the default marks. |
-| `ambiguous_unit` | `1y6m` could have months or minutes. |
+| `ambiguous_unit` | `1y6m` could have months or minutes, and so could `1h30m` if the table's `m` is months. |
 | `ambiguous_sign` | `-1 day, 23:00:00` could be minus 1 hour or minus 47. |
 
 ## Your own words
@@ -114,6 +114,10 @@ Everything after the rows is optional.
 | `:polish` | 1 | Numbers that end in 2, 3 or 4 but not 12, 13 or 14, and any with a fraction |
 | `:russian` | Whole numbers that end in 1 but not 11 | As in Polish |
 
+**Months or minutes.** A word for months is doubtful if, capitals aside, it is or begins any of the table's words for minutes. `M` is doubtful in the German table above, and `english` has no such word. In a text with no minutes and no clock, it's an `ambiguous_unit` if a unit shorter than a month comes before it, or if the next part is seconds or shorter. So `1 Std 30 M` and `5M30s` are refused, with `ignores_capitals` or without, and five months and 30 seconds prints as `5M0T30s`.
+
+Anywhere else it's still months. So if your table's `m` is months, **a lone `30m` is 30 months,** and `30m1h` is 30 months and an hour, even if the writer meant minutes.
+
 **Words for one** are read in the first part, or after a comma or a joiner. So `an hour and a minute` is read, and `8 hours a day` isn't. They're never printed. `english` has `a`, `A`, `an`, `An` and `one`, but a table that you make from `english_rows()` has only those that you give it.
 
 Capitals follow Unicode's default rules, so if they're spelled differently, as the Turkish `YIL` and the Greek `ΜΗΝΕΣ` are, list them in `others`. A table is refused if a word has two meanings, or has an ASCII digit, a space or one of `+ - − . , :` in it.
@@ -132,16 +136,16 @@ These are proved of `parse` and `print`, for every text, span, table and choice 
 - **Both calls finish, and never panic,** as long as memory lasts. How long they take isn't proved.
 
 The proofs stop here, and the rest is only tested:
-- **That the grammar is right,** including which texts it finds ambiguous. It restates the rules for each style, for marks and groups, for the Unicode minus, for words for one and for forms such as `1y6m`, so it could share a mistake with the reader.
+- **That the grammar is right,** including which texts it finds ambiguous. It restates the rules for each style, for marks and groups, for the Unicode minus, for words for one and for doubtful words for months or minutes, so it could share a mistake with the reader.
 - **Making a table:** which tables are accepted, and that a table keeps the words, marks and plural rule that you gave it.
-- **Matching a word:** which characters make one, which of the table's words it matches (with `ignores_capitals` or without), and whether it could mean months.
+- **Matching a word:** which characters make one, which of the table's words it matches (with `ignores_capitals` or without), and whether it could mean both months and minutes.
 - **Which signs count as mixed,** as those in `-1h 30m -5s` do.
 - **Which problem an error names,** and that its offsets mark the right place.
 - **Which text is printed,** of those that would read back, such as `1 hour` and not `60 minutes`. That includes the plural rules.
 
 The main tests are these:
-- They compare the reader's counts, or its problem and place, with a separate big-integer model. That covers words, clocks, ISO 8601, signs, groups, capitals and words for one, with every option and choice of marks.
+- They compare the reader's counts, or its problem and place, with a separate big-integer model. That covers words, clocks, ISO 8601, signs, groups, capitals, doubtful words and words for one, with every option and choice of marks.
 - They print and read spans in every style, with generated tables that leave units out and have words that are close to one another.
-- To find mistakes that the grammar could share, they put a stray comma or period all through a printed span, try some 4,000 numbers with up to three marks in them, try an `m` in every order of seven units, and change which of a row's words are printed.
+- To find mistakes that the grammar could share, they put a stray comma or period all through a printed span, try some 4,000 numbers with up to three marks in them, try an `m` in every order of seven units, cut words for minutes short to see that they aren't read as months, and change which of a row's words are printed.
 - They compare the plural rules with a model that goes by the printed digits.
 - They compare matching with a search of the listed words, in tables whose words differ in little but their capitals. With `ignores_capitals`, some 100,000 jumbled texts have to get the same answer in upper case as in lower.

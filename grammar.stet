@@ -11,12 +11,7 @@ import ./tokens
 import ./vocabulary { Meaning, Vocabulary }
 
 // The parts that have been found, and the text that's left.
-pub spec data Reading {
-  rest: List<u8>,
-  parts: List<Part>,
-  signs: Signs,
-  has_doubtful_minutes: Bool,
-}
+pub spec data Reading { rest: List<u8>, parts: List<Part>, signs: Signs, has_doubtful_word: Bool }
 
 // Returns none if the text is malformed or ambiguous, or has mixed signs.
 pub spec fn parts_in(text: [u8], words: Vocabulary, options: Options) -> List<Part>? {
@@ -29,7 +24,7 @@ pub spec fn parts_in(text: [u8], words: Vocabulary, options: Options) -> List<Pa
 }
 
 pub spec fn first_reading(text: [u8]) -> Reading {
-  Reading { rest: text, parts: [], signs: :no_parts, has_doubtful_minutes: false }
+  Reading { rest: text, parts: [], signs: :no_parts, has_doubtful_word: false }
 }
 
 pub spec fn Reading.at(self, rest: [u8]) -> Reading { Reading { ..self, rest } }
@@ -58,7 +53,7 @@ pub spec fn worded(
 
   next = try worded_part(before, allows_one, words, options)
   if tokens.is_blank(next.rest) {
-    return if could_have_months(next) { none } else { next }
+    return if could_have_months(next) or could_have_minutes(next) { none } else { next }
   }
 
   worded(
@@ -71,7 +66,7 @@ pub spec fn worded(
 
 pub spec fn could_have_months(reading: Reading) -> Bool {
   parts = reading.parts
-  reading.has_doubtful_minutes
+  reading.has_doubtful_word
     and (has_unit(parts, :year) or has_unit(parts, :week) or has_unit(parts, :day))
     and not has_unit(parts, :month)
     and any at in 0..parts.size { parts[at].unit == :minute and not is_past_months(parts, at) }
@@ -84,6 +79,20 @@ pub spec fn is_past_months(parts: [Part], at: Int) -> Bool {
     and parts[at - 1].unit is :week | :day | :hour
     and (every earlier in 0..at { Int(parts[earlier].unit) <= Int(parts[at - 1].unit) })
     and every later in at..parts.size { parts[later].unit != :year }
+}
+
+pub spec fn could_have_minutes(reading: Reading) -> Bool {
+  parts = reading.parts
+  reading.has_doubtful_word
+    and not has_unit(parts, :minute)
+    and any at in 0..parts.size { parts[at].unit == :month and is_place_for_minutes(parts, at) }
+}
+
+// Whether a unit shorter than a month comes before this part, or seconds or less come right after.
+pub spec fn is_place_for_minutes(parts: [Part], at: Int) -> Bool {
+  0 <= at < parts.size
+    and ((any earlier in 0..at { Int(parts[earlier].unit) > Int(Unit.month) })
+      or (at + 1 < parts.size and Int(parts[at + 1].unit) > Int(Unit.minute)))
 }
 
 pub spec fn after_separator(text: [u8], words: Vocabulary, options: Options) -> [u8] {
@@ -226,8 +235,8 @@ pub spec fn unit_word(before: Reading, words: Vocabulary, options: Options) -> (
   if word.size == 0 { return none }
   some(:unit(unit)) = meaning(word, words, options) else return none
 
-  has_doubtful_minutes = before.has_doubtful_minutes or could_mean_months(word, unit, words)
-  (unit, Reading { ..before, rest: tokens.after_word(text), has_doubtful_minutes })
+  has_doubtful_word = before.has_doubtful_word or is_doubtful(word, unit, words)
+  (unit, Reading { ..before, rest: tokens.after_word(text), has_doubtful_word })
 }
 
 // These two have a value even if the table's code would run out of memory.
@@ -240,10 +249,10 @@ pub spec fn meaning(word: [u8], words: Vocabulary, options: Options) -> Meaning?
   }
 }
 
-pub spec fn could_mean_months(word: [u8], unit: Unit, words: Vocabulary) -> Bool {
+pub spec fn is_doubtful(word: [u8], unit: Unit, words: Vocabulary) -> Bool {
   as_text(word) is some(text)
-    and words.could_mean_months(text, unit) returns _
-    and words.could_mean_months(text, unit)
+    and words.is_doubtful(text, unit) returns _
+    and words.is_doubtful(text, unit)
 }
 
 // The table can only be asked about bytes that a Str could hold.

@@ -79,12 +79,22 @@ pub spec fn Listing.word(self, at: Int) -> List<u8> {
   if @style == :worded { row.in_form(form_for(term, @words.plural_rule)) } else { row.short }
 }
 
-// Whether the table has every unit, and no word for minutes stands where months would.
+// Whether the table has every unit, and no doubtful word stands where it would be refused.
 pub spec fn Listing.is_clear(self) -> Bool {
   (every term in @terms { @words.has(term.unit) })
     and not (@terms.size > 1
       and @terms[0].unit == :year
-      and grammar.could_mean_months(@word(1), @terms[1].unit, @words))
+      and @terms[1].unit == :minute
+      and grammar.is_doubtful(@word(1), :minute, @words))
+    and every at in 0..@terms.size {
+      not (is_month_before_seconds(@terms, at) and grammar.is_doubtful(@word(at), :month, @words))
+    }
+}
+
+spec fn is_month_before_seconds(terms: [Term], at: Int) -> Bool {
+  0 <= at < terms.size - 1
+    and terms[at].unit == :month
+    and Int(terms[at + 1].unit) > Int(Unit.minute)
 }
 
 // ## A clock

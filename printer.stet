@@ -168,18 +168,29 @@ fn terms_in(span: Span, style: Style, words: Vocabulary) -> List<Term> {
   time = split_without_zeros(span, :nanoseconds, words.units_of(:nanoseconds))
   proof splits_describe(months, days, time, span)
   var terms = months + days + time
+  prove every term in terms { words.has(term.unit) }
 
   // The reader refuses 1y6m, so a year and six minutes is 1y0d6m.
   if terms is [first, next, ..]
       and first.unit == :year
-      and words.could_mean_months(word_for(next, style, words), next.unit) {
+      and next.unit == :minute
+      and words.is_doubtful(word_for(next, style, words), next.unit) {
     terms.insert(1, Term.zero(:day))
+  }
+
+  // If m is months, the reader refuses 5m30s, so five months and 30 seconds is 5m0d30s.
+  if months.last() is some(last)
+      and days.is_empty()
+      and time.first() is some(next)
+      and next.unit.is_seconds_or_shorter()
+      and words.is_doubtful(word_for(last, style, words), last.unit) {
+    terms.insert(months.size, Term.zero(:day))
   }
 
   // These steps keep the proof quick.
   spec listing = Listing { terms, is_negative: span.is_negative(), style, words }
-  prove if terms.size > 1 and terms[0].unit == :year {
-    not grammar.could_mean_months(listing.word(1), terms[1].unit, words)
+  prove if terms.size > 1 and terms[0].unit == :year and terms[1].unit == :minute {
+    not grammar.is_doubtful(listing.word(1), terms[1].unit, words)
   } by {
     prove listing.word(1) == word_for(terms[1], style, words)
   }

@@ -33,12 +33,12 @@ type Reader {
   options: Options,
   signs: Signs = :no_parts,
   tally: Tally = Tally(),
-  // The error to give if a word that was read as minutes turns out to stand where months would.
-  doubtful_minutes: ParseError? = none,
+  // The error to give if a word for months or minutes turns out to stand where the other would.
+  doubtful_word: ParseError? = none,
 }
   claim @scanner.rest == @scanner.text.bytes[@scanner.offset()..]
   claim @scanner.text.is_boundary(@scanner.offset())
-  claim if @doubtful_minutes is some(error) { error.points_into(@scanner.text) }
+  claim if @doubtful_word is some(error) { error.points_into(@scanner.text) }
   claim is_duration(@tally.parts) and have_sign(@tally.parts, @signs.is_negative)
   claim if @signs == :no_parts { @tally.parts.size == 0 }
   claim every method { @continues(old self) }
@@ -55,7 +55,7 @@ spec fn Reader.reading(self) -> Reading {
     rest: @scanner.rest.bytes,
     parts: @tally.parts,
     signs: @signs,
-    has_doubtful_minutes: @doubtful_minutes is not none,
+    has_doubtful_word: @doubtful_word is not none,
   }
 }
 

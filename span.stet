@@ -23,6 +23,8 @@ pub table Unit | count: Count | size: UnitSize {
   nanosecond   | :nanoseconds | 1
 }
 
+internal fn Unit.is_seconds_or_shorter(self) -> Bool { Int(self) >= Int(Unit.second) }
+
 // The counts never have opposite signs, since no text could be read as such a span.
 pub type Span { pub readonly months: Int, pub readonly days: Int, pub readonly nanoseconds: Int }
   where signs_agree(months, days, nanoseconds)

@@ -39,6 +39,9 @@ pub type Vocabulary {
   meanings: Map<Text, Meaning>,
   // The same words with their capitals ignored, which can give one several meanings.
   caseless_meanings: Map<Text, CaselessMeaning>,
+  // The words for each of these units that could mean the other, also with their capitals ignored.
+  doubtful_months: Set<Text>,
+  doubtful_minutes: Set<Text>,
 }
   claim every unit in needed_units { @rows.has(unit) }
   // Each word that's printed is read as one word, with the same meaning.
@@ -109,6 +112,8 @@ pub fn Vocabulary.new(
     fail :missing_unit(unit)
   }
 
+  months = caseless_words(meanings, :month)
+  minutes = caseless_words(meanings, :minute)
   Vocabulary {
     rows: by_unit,
     joiner: joiners.first(),
@@ -116,6 +121,8 @@ pub fn Vocabulary.new(
     plural_rule,
     caseless_meanings: ignore_capitals(meanings),
     meanings,
+    doubtful_months: beginnings(months, minutes),
+    doubtful_minutes: beginnings(minutes, months),
   }
 }
 
@@ -151,6 +158,24 @@ fn ignore_capitals(meanings: Map<Text, Meaning>) -> Map<Text, CaselessMeaning> {
   caseless
 }
 
+// Returns a unit's words with their capitals ignored, in sorted order.
+fn caseless_words(meanings: Map<Text, Meaning>, unit: Unit) -> List<Text> {
+  var words = List<Text>()
+  for word, meaning in meanings {
+    if meaning == :unit(unit) { words.push(unicode.name_key(word)) }
+  }
+
+  words.sorted()
+}
+
+// Returns those of the words that are or begin any of the sorted ones.
+fn beginnings(words: [Text], sorted: [Text]) -> Set<Text> {
+  Set.of(words.filter(word => {
+    sorted.get(sorted.partition_point(other => other < word)) is some(next)
+      and next.starts_with(word)
+  }))
+}
+
 // The table's own spelling comes first, so that M and m still read back if it tells them apart.
 internal fn Vocabulary.meaning(self, word: Str, ignores_capitals: Bool = false) -> Meaning? {
   if @meanings.get(key(word)) is some(exact) { return exact }
@@ -167,18 +192,15 @@ internal spec fn Vocabulary.reads(self, word: Str, meaning: Meaning) -> Bool {
 }
 
 // Whether a word that stands for `unit` is one for minutes that's also how any word for months
-// begins, as m is in English.
-internal fn Vocabulary.could_mean_months(self, word: Str, unit: Unit) -> Bool {
-  if unit != :minute { return false }
-  start = unicode.name_key(word)
-  row = @row(:month)
-  any_starts_with([row.short, row.singular, row.plural], start)
-    or any_starts_with(row.others, start)
-    or (row.few is some(few) and any_starts_with([few], start))
-}
+// begins, as m is in English, or the other way round, as m is in French.
+internal fn Vocabulary.is_doubtful(self, word: Str, unit: Unit) -> Bool {
+  doubtful = match unit {
+    :month => @doubtful_months
+    :minute => @doubtful_minutes
+    else => return false
+  }
 
-fn any_starts_with(words: [Text], start: Str) -> Bool {
-  words.any(word => unicode.name_key(word).starts_with(start))
+  not doubtful.is_empty() and doubtful.has(unicode.name_key(word))
 }
 
 internal fn Vocabulary.has(self, unit: Unit) -> Bool { @rows.has(unit) }

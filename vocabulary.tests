@@ -120,9 +120,10 @@ fn plain_meaning(listed: [(Text, Meaning)], typed: Str, ignores_capitals: Bool) 
   if ignores_capitals and alike.all(entry => entry.1 == meaning) { meaning } else { none }
 }
 
-test "words that differ in little but their capitals match as the model says" (seed: u64) {
-  var rng = random.new(seed), listed = List<(Text, Meaning)>()
-  meanings: List<Meaning> = [:unit(:month), :unit(:day), :unit(:second), :joiner, :one]
+// Returns 30 words, shared among the units, the joiners and the words for one, and their table.
+fn close_table(edit rng: Rng, units: [Unit]) -> (List<(Text, Meaning)>, Vocabulary) {
+  var listed = List<(Text, Meaning)>()
+  meanings: List<Meaning> = units.map(unit => Meaning.unit(unit)) + [:joiner, :one]
   while listed.size < 30 {
     word = close_word(edit rng)
     if listed.all(entry => key(entry.0) != key(word)) {
@@ -130,18 +131,39 @@ test "words that differ in little but their capitals match as the model says" (s
     }
   }
 
-  rows = needed_units.map(unit => {
+  rows = units.map(unit => {
     others = words_for(listed, :unit(unit))
     UnitWords { unit, short: others[0], singular: others[0], plural: others[0], others }
   })
 
   words = Vocabulary(rows, words_for(listed, :joiner), words_for_one: words_for(listed, :one))
+  (listed, words)
+}
+
+test "words that differ in little but their capitals match as the model says" (seed: u64) {
+  var rng = random.new(seed)
+  (listed, words) = close_table(edit rng, needed_units)
   for (word, _) in listed {
     for typed in [word, unicode.upper(word), unicode.lower(word), close_word(edit rng)] {
       for ignores_capitals in [false, true] {
         expect (typed, words.meaning(typed, ignores_capitals))
           == (typed, plain_meaning(listed, typed, ignores_capitals))
       }
+    }
+  }
+}
+
+test "a word for months or minutes is doubtful just if it begins a word for the other" (seed: u64) {
+  var rng = random.new(seed)
+  (listed, words) = close_table(edit rng, needed_units + [:minute])
+  for (word, _) in listed {
+    for typed in [word, unicode.upper(word), unicode.lower(word), unicode.nfd(word)] {
+      some(:unit(unit)) = words.meaning(typed, ignores_capitals: true) else continue
+      rivals = words_for(listed, :unit(if unit == :month { :minute } else { :month }))
+      is_beginning =
+        rivals.any(rival => unicode.name_key(rival).starts_with(unicode.name_key(typed)))
+      expect (typed, words.is_doubtful(typed, unit))
+        == (typed, unit is :month | :minute and is_beginning)
     }
   }
 }

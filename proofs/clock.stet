@@ -2,7 +2,7 @@
 
 part of layout
 
-// No word for months or days is also one for minutes.
+// A word is only refused for doubt if the terms have some exact time.
 pub proof fn calendar_is_clear(listing: Listing) {
   require every term in listing.terms {
     listing.words.has(term.unit) and term.unit.count != :nanoseconds

@@ -14,7 +14,7 @@ pub proof fn iso_spells(terms: [Term], span: Span, words: Vocabulary) {
     rest: iso_from(terms, 0),
     parts: [],
     signs: if is_negative { :minus_for_all } else { :no_parts },
-    has_doubtful_minutes: false,
+    has_doubtful_word: false,
   }
 
   prove tokens.after_spaces(text) == text

@@ -42,11 +42,12 @@ spec fn Listing.is_read_to(self, reading: Reading, at: Int) -> Bool {
   0 <= at <= @terms.size
     and are_read_from(reading.parts, @terms[..at], @is_negative)
     and reading.signs == @signs_before(at)
-    and if reading.has_doubtful_minutes { not has_minutes_after_years(@terms) }
+    and if reading.has_doubtful_word { not has_doubtful_order(@terms) }
 }
 
-spec fn has_minutes_after_years(terms: [Term]) -> Bool {
-  terms.size > 1 and terms[0].unit == :year and terms[1].unit == :minute
+spec fn has_doubtful_order(terms: [Term]) -> Bool {
+  (terms.size > 1 and terms[0].unit == :year and terms[1].unit == :minute)
+    or any at in 0..terms.size { is_month_before_seconds(terms, at) }
 }
 
 proof fn listing_is_read_from(
@@ -200,8 +201,8 @@ proof fn item_is_read(
     == minus(listing.has_minus(at)) + term.numeral(1).written(listing.mark()) + named
   number_is_read(listing.has_minus(at), term.numeral(1), named, listing.words.marks)
   prove after_part(before.signs, tokens.first_sign(before.rest)) == listing.signs_before(at + 1)
-  prove if grammar.could_mean_months(word, term.unit, listing.words) {
-    not has_minutes_after_years(listing.terms)
+  prove if grammar.is_doubtful(word, term.unit, listing.words) {
+    not has_doubtful_order(listing.terms)
   }
 
   if grammar.unit_word(before.at(named), listing.words, options) is some((_, after)) {
@@ -220,8 +221,8 @@ proof fn word_has_its_meaning(listing: Listing, at: Int, options: Options) {
 
   claim tokens.is_word(listing.word(at))
   claim grammar.meaning(listing.word(at), listing.words, options) == :unit(listing.terms[at].unit)
-  claim if grammar.could_mean_months(listing.word(at), listing.terms[at].unit, listing.words) {
-    listing.terms[at].unit == :minute
+  claim if grammar.is_doubtful(listing.word(at), listing.terms[at].unit, listing.words) {
+    listing.terms[at].unit is :month | :minute
   }
 }
 
@@ -256,10 +257,11 @@ proof fn unit_word_is_read(
   tokens.word_is_read(word, later)
 }
 
-// When the longest units come first, minutes only stand where months would if they follow years.
+// When the longest units come first, minutes only stand where months would if they follow years,
+// and months only stand where minutes would if seconds or less follow them.
 proof fn doubt_is_harmless(reading: Reading, terms: [Term], is_negative: Bool) {
   require are_ordered(terms), are_read_from(reading.parts, terms, is_negative)
-  require if reading.has_doubtful_minutes { not has_minutes_after_years(terms) }
+  require if reading.has_doubtful_word { not has_doubtful_order(terms) }
 
-  claim not grammar.could_have_months(reading)
+  claim not grammar.could_have_months(reading) and not grammar.could_have_minutes(reading)
 }

@@ -22,7 +22,11 @@ fn Reader.read_worded(edit self, words: Vocabulary) fails ParseError {
     allows_one = @skip_separator(words)
   }
 
-  if @doubtful_minutes is some(error) and minutes_could_be_months(@tally.units) { fail error }
+  // Neither of these holds if there are both months and minutes, so it's about the doubtful word.
+  if @doubtful_word is some(error)
+      and (minutes_could_be_months(@tally.units) or months_could_be_minutes(@tally.units)) {
+    fail error
+  }
 }
 
 // Whoever writes 1y6m, 6m3d or 3d6m1y probably means months.
@@ -33,6 +37,14 @@ fn minutes_could_be_months(units: [Unit]) -> Bool {
   previous is not :week | :day | :hour
     or units[..at].any(unit => Int(unit) > Int(previous))
     or units[at..].has(:year)
+}
+
+// Whoever writes 1h30m or 5m30s probably means minutes.
+fn months_could_be_minutes(units: [Unit]) -> Bool {
+  if units.has(:minute) { return false }
+  at = units.find(:month) else return false
+  units[..at].any(unit => unit != :year)
+    or (units.get(at + 1) is some(next) and next.is_seconds_or_shorter())
 }
 
 fn Reader.read_part(edit self, allows_one: Bool, words: Vocabulary) fails ParseError {
@@ -117,7 +129,7 @@ fn Reader.read_unit(edit self, words: Vocabulary, start: Size) -> Unit fails Par
     some(:one) | none => fail @error(:unknown_unit, word_start)
   }
 
-  if words.could_mean_months(word, unit) { @doubtful_minutes = @error(:ambiguous_unit, word_start) }
+  if words.is_doubtful(word, unit) { @doubtful_word = @error(:ambiguous_unit, word_start) }
   unit
 }
 
