@@ -11,7 +11,11 @@ test counts {
   "0:00:01,5"        => (0, 0, 1_500_000_000)
   "0,0"              => (0, 0, 0)
   "1 Std,30 Min"     => (0, 0, 90 * minute)
-  "1 Std ,5 Min"     => (0, 0, 65 * minute)
+  "1 Std,5 Min"      => (0, 0, 65 * minute)
+  "1 Std, 5 Min"     => (0, 0, 65 * minute)
+  "1 Std , 5 Min"    => (0, 0, 65 * minute)
+  "1 Std ,+5 Min"    => (0, 0, 65 * minute)
+  "1 Std ,und 5 Min" => (0, 0, 65 * minute)
   "1 Std., 0,5 Min." => (0, 0, hour + 30 * second)
   "1:00:00, 2 Tage"  => (0, 2, hour)
   "PT1.500S"         => (0, 0, 1_500_000_000)
@@ -36,9 +40,18 @@ test refusal {
   ".5 s"            => (:expected_number, "[.]5 s")
   ",5 s"            => (:expected_number, "[,]5 s")
   "-,5 s"           => (:expected_number, "-[,]5 s")
+  "1 Std ,5 Min"    => (:expected_number, "1 Std [,]5 Min")
+  "1 Std. ,5 Min"   => (:expected_number, "1 Std. [,]5 Min")
+  "1:00:00 ,5 T"    => (:expected_number, "1:00:00 [,]5 T")
+  "1 T ,1:00:00"    => (:expected_number, "1 T [,]1:00:00")
+  "1 ,5 Stunden"    => (:missing_unit, "[1] ,5 Stunden")
   "1 Std,,5 Min"    => (:expected_number, "1 Std,[,]5 Min")
   "1 Std.30 Min"    => (:expected_number, "1 Std[.]30 Min")
   "1, 5 Stunden"    => (:missing_unit, "[1], 5 Stunden")
+}
+
+test "with a decimal point, a comma after a space still separates parts" {
+  expect counts_with(timespan.english, "1h ,5m") == (0, 0, 65 * minute)
 }
 
 test "a point groups nothing unless the table says so" {
