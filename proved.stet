@@ -79,7 +79,8 @@ pub fn read_with_minus(text: Str, words: Vocabulary, options: Options) -> Span {
 }
 
 // Outside ISO 8601, the mark that isn't the table's decimal one is never read between two digits,
-// unless the table groups thousands and exactly three digits follow it.
+// unless the table groups thousands and exactly three digits follow it. Nor is a decimal comma ever
+// read between a space and a digit.
 pub fn read_with_stray_mark(text: Str, words: Vocabulary, options: Options) -> Span {
   spec start = tokens.after_spaces(text)
   spec is_iso = grammar.is_iso(start) and not grammar.starts_with_one(start, words, options)
@@ -95,7 +96,17 @@ spec fn has_stray(text: [u8], marks: Marks) -> Bool {
   decreases text.size
 
   text.size > 0
-    and ((text[0] is '0'..='9' and is_stray(text[1..], marks)) or has_stray(text[1..], marks))
+    and ((text[0] is '0'..='9' and is_stray(text[1..], marks))
+      or (starts_with_space(text) and is_bare_fraction(tokens.after_char(text), marks))
+      or has_stray(text[1..], marks))
+}
+
+spec fn starts_with_space(text: [u8]) -> Bool {
+  tokens.first_char(text) is some(char) and char.is_space()
+}
+
+spec fn is_bare_fraction(text: [u8], marks: Marks) -> Bool {
+  marks.decimal == :comma and text is [',', '0'..='9', ..]
 }
 
 // Whether a text that follows a digit starts with such a mark.

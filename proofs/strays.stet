@@ -148,6 +148,7 @@ proof fn over_spaces(text: [u8], marks: Marks) {
   decreases text.size
 
   claim keeps_strays(text, tokens.after_spaces(text), marks)
+    or (starts_with_space(text) and is_bare_fraction(tokens.after_spaces(text), marks))
 
   if tokens.first_char(text) is some(char) and char.is_space() {
     over_spaces(tokens.after_char(text), marks)

@@ -31,11 +31,12 @@ table Letter | spelling: Str | word: Word {
   seconds    | "S"           | :seconds
 }
 
-table Gap | spelling: Str {
-  nothing | ""
-  space   | " "
-  comma   | ", "
-  joiner  | " and "
+table Gap    | spelling: Str {
+  nothing    | ""
+  space      | " "
+  comma      | ", "
+  joiner     | " and "
+  late_comma | " ,"
 }
 
 table Sign   | spelling: Str | is_minus: Bool {
@@ -230,6 +231,10 @@ fn compare_worded(parts: [Part], marks: Marks, options: Options) -> Text {
       doubt = "ambiguous_unit at {after_number}..{text.size}"
       if word == :m { doubtful_m = doubt }
       if word == :mi { doubtful_mi = doubt }
+    }
+
+    if at > 0 and part.gap == :late_comma and marks.decimal == :comma and text[start].is_digit() {
+      return expect_outcome(text, words, options, "expected_number at {start - 1}..{start}")
     }
 
     if part.body is :one(_) and at > 0 and part.gap is :nothing | :space {

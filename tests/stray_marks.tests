@@ -21,6 +21,27 @@ test "a comma or a period never changes the amount, unless it's in a number" (
   }
 }
 
+const spaces = " \t\n\r\u{85}\u{a0}\u{2009}\u{2028}\u{202f}\u{3000}"
+
+// Its writer may have meant a fraction with no 0 before it, so the mark mustn't be dropped.
+test "a later number is refused if a space and the decimal mark come right before it" (
+  span: Span,
+  marks: Marks,
+  options: Options,
+) {
+  words = english.with_marks(marks)
+  decimal = if marks.decimal == :point { "." } else { "," }
+  text = timespan.print(span, each(Style.compact, :worded, :clock), words)
+  for at in 1..text.size {
+    if not text[at].is_digit() or not (text[at - 1].is_letter() or text[at - 1] == ' ') { continue }
+    for space in spaces.chars {
+      before = "{text[..at].trim_end()}{space}"
+      expect refusal_with(words, "{before}{decimal}{text[at..]}", options)
+        == (:expected_number, "{before}[{decimal}]{text[at..]}")
+    }
+  }
+}
+
 // Returns every number that has up to three marks between runs of one to four digits.
 fn marked_numbers() -> List<Text> {
   var latest: List<Text> = ["0", "7", "07", "70", "070", "700", "7000"], all = copy latest
