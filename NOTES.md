@@ -12,7 +12,7 @@ None.
 6. No text can crash or hang my program.
 7. Outside ISO 8601, a point or a comma between two digits means just what my table says, or the text is refused.
 8. A table that has no marks, plural rule, few words or words for one reads, refuses and prints exactly as it did before tables could have them, unless I ignore capitals or it has a doubtful word for months.
-9. Unless I set `ignores_capitals`, every text is read or refused exactly as it was before that choice existed, apart from doubtful words for months. The choice has no bearing on which tables are accepted, or on what they print.
+9. Unless I set `ignores_capitals`, every text is read or refused exactly as it was before that choice existed, apart from a doubtful word for months, or a decimal comma between a space and a digit. The choice has no bearing on which tables are accepted, or on what they print.
 10. An error marks its place in the text just as it was typed.
 
 ## Other rules
@@ -23,7 +23,7 @@ None.
 - Spaces of any kind may surround a duration, and the Unicode minus sign is a minus. Digits are ASCII.
 - Outside ISO 8601, parts may come in any order.
 - In every style, only the first number may start with its point, as in `.5h` or `PT.5S`. So `1h.30m` and `PT1H,30M` are refused. With a decimal comma, no number outside ISO 8601 may start with either mark.
-- A comma that isn't between two digits separates parts, even if it's the decimal mark. So `1 Std ,5 Min` is 65 minutes.
+- With a decimal comma, a comma between two parts is refused if it has a space of any kind right before it and a digit right after it, as in `1 Std ,5 Min`. The error expects a number, and marks the comma. Any other comma between two parts separates them, as in `1 Std,5 Min`.
 - Where thousands are grouped, the first group has one to three digits and doesn't start with 0, and the others have three. Groups are never required, and fractions and clocks have none.
 - A bad number's error marks the whole number or clock, with its sign. If a clock has another fault in an earlier field, that's reported instead.
 - A word for one needs a space and then a unit word. One that starts with a P is read like any other, and never keeps ISO 8601 from being read.

@@ -102,7 +102,7 @@ fn main() {
 
 Everything after the rows is optional.
 
-**Marks.** The decimal mark is `:point` or `:comma`, and is both read and printed. With `groups_thousands`, the other mark may group thousands, though printing never does. With that or a decimal comma, any other point or comma between two digits is a `bad_number`. ISO 8601 ignores the table's marks.
+**Marks.** The decimal mark is `:point` or `:comma`, and is both read and printed. With `groups_thousands`, the other mark may group thousands, though printing never does. With that or a decimal comma, any other point or comma between two digits is a `bad_number`. With a decimal comma, `1 Std ,5 Min` is refused as `expected_number`, since it could have five minutes or half of one. ISO 8601 ignores the table's marks.
 
 **Plural rules.** A row may have a `few` word, such as `few: "sekundy"` in Polish. Without one, its plural is used. The worded style goes by the number that it prints, without its sign, and uses the plural for any that isn't listed here.
 
@@ -130,7 +130,7 @@ These are proved of `parse` and `print`, for every text, span, table and choice 
 - **Ignoring capitals only adds to what's read.** A text that's read without `ignores_capitals` gives the same counts with it.
 - **The counts stay apart.** Years and months add only to the months, weeks and days to the days, and the rest to the nanoseconds, each at its usual size. The exception is that with `splits_days`, the fraction of a day or a week can add less than 24 hours of time.
 - **A bare 1:30 isn't read.** Without `clock_start`, any text with just one colon is refused.
-- **A stray point or comma isn't read.** Outside ISO 8601, a text is refused if the one that isn't the table's decimal mark stands between two digits, unless the table groups thousands and exactly three digits follow it.
+- **A stray point or comma isn't read.** Outside ISO 8601, a text is refused if the one that isn't the table's decimal mark stands between two digits, unless the table groups thousands and exactly three digits follow it. With a decimal comma, it's also refused if a comma has a space right before it and a digit right after it.
 - **A minus isn't dropped.** If a text with an ASCII `-` in it is read, none of its counts is positive. No Span has counts of opposite signs.
 - **You can slice the text by an error's offsets.** They're inside it and between characters, and they mark something unless they're at its end.
 - **Both calls finish, and never panic,** as long as memory lasts. How long they take isn't proved.

@@ -99,14 +99,20 @@ pub spec fn after_separator(text: [u8], words: Vocabulary, options: Options) -> 
   claim result.size <= text.size
 
   var rest = tokens.after_spaces(text)
-  if tokens.starts_with_byte(rest, ',') { rest = tokens.after_spaces(rest[1..]) }
+  if has_comma(text, words.marks) { rest = tokens.after_spaces(rest[1..]) }
   if starts_with(rest, :joiner, words, options) { rest = tokens.after_word(rest) }
   tokens.after_spaces(rest)
 }
 
 pub spec fn has_separator(text: [u8], words: Vocabulary, options: Options) -> Bool {
+  has_comma(text, words.marks) or starts_with(tokens.after_spaces(text), :joiner, words, options)
+}
+
+// A decimal comma that's between a space and a digit doesn't separate parts.
+pub spec fn has_comma(text: [u8], marks: Marks) -> Bool {
   rest = tokens.after_spaces(text)
-  tokens.starts_with_byte(rest, ',') or starts_with(rest, :joiner, words, options)
+  tokens.starts_with_byte(rest, ',')
+    and not (rest.size < text.size and tokens.starts_with_mark(rest, points(marks)))
 }
 
 // Whether the text starts with a word that has this meaning.

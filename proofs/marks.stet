@@ -223,14 +223,14 @@ proof fn in_separator(text: [u8], words: Vocabulary, options: Options) {
   claim same_marks(text, grammar.after_separator(text, words, options))
 
   spec spaced = tokens.after_spaces(text)
-  spec rest = if tokens.starts_with_byte(spaced, ',') {
+  spec rest = if grammar.has_comma(text, words.marks) {
     tokens.after_spaces(spaced[1..])
   } else {
     spaced
   }
 
   in_spaces(text)
-  if tokens.starts_with_byte(spaced, ',') { in_spaces(spaced[1..]) }
+  if grammar.has_comma(text, words.marks) { in_spaces(spaced[1..]) }
   in_word(rest)
   in_spaces(tokens.after_word(rest))
 }

@@ -10,7 +10,7 @@ proof fn over_worded(before: Reading, allows_one: Bool, words: Vocabulary, optio
   decreases before.rest.size
 
   claim grammar.worded(before, allows_one, words, options) is none
-    or not has_stray(before.rest, words.marks)
+    or not (has_stray(before.rest, words.marks) or is_bare_fraction(before.rest, words.marks))
 
   over_part(before, allows_one, words, options)
   if grammar.worded_part(before, allows_one, words, options) is some(next) {
@@ -24,7 +24,7 @@ proof fn over_part(before: Reading, allows_one: Bool, words: Vocabulary, options
   spec marks = words.marks
 
   claim if grammar.worded_part(before, allows_one, words, options) is some(next) {
-    keeps_strays(before.rest, next.rest, marks)
+    keeps_strays(before.rest, next.rest, marks) and not is_bare_fraction(before.rest, marks)
   }
 
   spec sign = tokens.first_sign(before.rest)
@@ -129,10 +129,12 @@ proof fn over_digits(text: [u8], size: Int, marks: Marks) {
 }
 
 proof fn over_separator(text: [u8], words: Vocabulary, options: Options) {
-  claim keeps_strays(text, grammar.after_separator(text, words, options), words.marks)
+  spec later = grammar.after_separator(text, words, options)
+
+  claim keeps_strays(text, later, words.marks) or is_bare_fraction(later, words.marks)
 
   spec spaced = tokens.after_spaces(text)
-  spec has_comma = tokens.starts_with_byte(spaced, ',')
+  spec has_comma = grammar.has_comma(text, words.marks)
   spec rest = if has_comma { tokens.after_spaces(spaced[1..]) } else { spaced }
   over_spaces(text, words.marks)
   if has_comma { over_spaces(spaced[1..], words.marks) }

@@ -140,7 +140,15 @@ fn Reader.skip_separator(edit self, words: Vocabulary) -> Bool {
   claim @reading()
     == (old self).reading().at(grammar.after_separator(old @scanner.rest, words, @options))
 
+  start = @scanner.offset()
   @skip_spaces()
+
+  // In "1 Std ,5 Min" the comma could be a decimal one, so it's left for the next part to refuse.
+  is_after_space = @scanner.offset() > start
+  if words.marks.decimal == :comma and is_after_space and is_before_digit(@scanner, ",") {
+    return false
+  }
+
   has_comma = @scanner.eat(",")
   if has_comma { @skip_spaces() }
   has_joiner = @eat_word(:joiner, words)
