@@ -34,3 +34,55 @@ test shown {
 }
 
 test "a text that's read is shown on one line too" { expect shown("1h\t30m\n") == shown("1h 30m ") }
+
+// What's typed, how it's shown, and the columns that a terminal gives it.
+table Gap   | typed: Str | seen: Str  | columns: Int {
+  plain     | " "        | " "        | 1
+  no_break  | "\u{a0}"   | "\u{a0}"   | 1
+  wide      | "\u{3000}" | "\u{3000}" | 2
+  tab       | "\t"       | " "        | 1
+  line_feed | "\n"       | " "        | 1
+  cr_lf     | "\r\n"     | " "        | 1
+  cr        | "\r"       | " "        | 1
+  vertical  | "\u{b}"    | " "        | 1
+  form_feed | "\u{c}"    | " "        | 1
+  next_line | "\u{85}"   | " "        | 1
+  line      | "\u{2028}" | " "        | 1
+  paragraph | "\u{2029}" | " "        | 1
+}
+
+table Letter | typed: Str  | columns: Int {
+  ascii      | "x"         | 1
+  composed   | "\u{e9}"    | 1
+  accented   | "e\u{301}"  | 1
+  wide       | "時"        | 2
+  emoji      | "\u{1f600}" | 2
+}
+
+// Each gap ends in a plain space, so that a CR and an LF from two of them don't make one line
+// break.
+fn spacing(gaps: [Gap]) -> (Text, Text, Int) {
+  (
+    gaps.map(gap => "{gap.typed} ").join(""),
+    gaps.map(gap => "{gap.seen} ").join(""),
+    gaps.sum(gap => gap.columns + 1),
+  )
+}
+
+test "the marks cover the fault's columns, whatever spaces come before it or in it" (
+  before: List<Gap>,
+  inside: List<Gap>,
+) {
+  (typed, seen, columns) = spacing(before)
+  (inner_typed, inner_seen, inner_columns) = spacing(inside)
+  marks = " ".repeat(2 + columns) + "^".repeat(2 + inner_columns)
+  expect shown("1h{typed}2{inner_typed}h")
+    == "1h{seen}2{inner_seen}h\n{marks} hours are given twice\n"
+}
+
+test "the marks are as wide as a word, whatever its letters" (first: Letter, others: List<Letter>) {
+  letters = [first] + others
+  word = letters.map(letter => letter.typed).join("")
+  marks = "^".repeat(letters.sum(letter => letter.columns))
+  expect shown("2{word}") == "2{word}\n {marks} this isn't a known unit\n"
+}
