@@ -38,4 +38,5 @@ None.
 - With `ignores_capitals`, a word matches even if its capitals have another length, as `aß` and `ASS` do.
 - A spelling that the table knows without `ignores_capitals` keeps that meaning with it, wherever it stands. So if `y` is a joiner and `Y` is years, `1H Y 2S` is refused.
 - Any other spelling that matches words with different meanings is refused as a word that the table doesn't have. So if `ms` and `Ms` differ, `1MS` is an unknown unit.
+- The demo shows each tab or line break as one plain space, and CR LF is one line break. Its marks start under the fault and are as wide as it is on a terminal, with one mark at least.
 - The worded style puts the table's first joiner before the last part, and commas elsewhere.

@@ -2,14 +2,28 @@
 // it shows some samples.
 
 import timespan { Span, Style, english }
+import unicode
 
 const samples: List<Text> = ["1h30m", "2 weeks and 3 days", "P1Y2M", "1:30", "1 year 1.5 months"]
 
+// Puts a plain space for each tab or line break, so that marks can line up under the text.
+fn on_one_line(text: Str) -> Text {
+  var line = ""
+  for char in text.replace("\r\n", " ").chars {
+    is_tab_or_break = char is '\t'..='\r' | '\u{85}' | '\u{2028}' | '\u{2029}'
+    line.push_char(if is_tab_or_break { ' ' } else { char })
+  }
+
+  line
+}
+
+fn columns(text: Str) -> Int { unicode.display_width(on_one_line(text)) }
+
 fn show(text: Str) -> Bool {
-  Console.print(text)
+  Console.print(on_one_line(text))
   span = timespan.parse(text, english) catch e {
-    indent = " ".repeat(text.first_bytes(e.start).char_count())
-    marks = "^".repeat(max(1, text[e.start..e.end].char_count()))
+    indent = " ".repeat(columns(text[..e.start]))
+    marks = "^".repeat(max(1, columns(text[e.start..e.end])))
     Console.print("{indent}{marks} {e.problem}")
     return false
   }
