@@ -72,7 +72,6 @@ fn clock(span: Span, words: Vocabulary) -> Text {
   spec calendar = (months, days)
   terms = months + days
   spec listing = Listing { terms, is_negative: span.is_negative(), style: :clock, words }
-  proof layout.calendar_is_clear(listing)
   var text = listed(terms, span, :clock, words)
   if span.nanoseconds == 0 and not terms.is_empty() {
     proof splits_describe(calendar.0, calendar.1, [], span)

@@ -2,15 +2,6 @@
 
 part of layout
 
-// A word is only refused for doubt if the terms have some exact time.
-pub proof fn calendar_is_clear(listing: Listing) {
-  require every term in listing.terms {
-    listing.words.has(term.unit) and term.unit.count != :nanoseconds
-  }
-
-  claim listing.is_clear()
-}
-
 proof fn clock_starts_with_number(time: [Term], is_negative: Bool, mark: DecimalMark) {
   require is_clock(time)
 
