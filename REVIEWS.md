@@ -1,4 +1,5 @@
 # Reviews
+The owner has since settled every question below. Minutes that were read as months, the space before a decimal comma and the demo's underline are fixed, and the rest stay as they are.
 
 ## 2027-01-06, at 4231510
 **No new bug was found.** I tried these through a separate program that imports the package:
