@@ -1,19 +1,14 @@
 # Notes
 
-## Open questions about the spec
-None.
-
 ## Rules that must always hold
 1. Whatever I print, in any style and with any marks, plural rule and words, reads back as the same three counts.
 2. My months never turn into days or time, and my whole days never turn into time.
 3. I get exactly the amount that was written, or an error. Nothing is rounded, and nothing wraps around.
 4. Text that could mean two things is refused. A bare 1:30 is read only if I've said what it starts with.
-5. A repeated unit or mixed signs are refused, and each error points to the place in the text.
+5. A repeated unit or mixed signs are refused, and each error marks its place in the text just as it was typed.
 6. No text can crash or hang my program.
 7. Outside ISO 8601, a point or a comma between two digits means just what my table says, or the text is refused.
-8. A table that has no marks, plural rule, few words or words for one reads, refuses and prints exactly as it did before tables could have them, unless I ignore capitals or it has a doubtful word for months.
-9. Unless I set `ignores_capitals`, every text is read or refused exactly as it was before that choice existed, apart from a doubtful word for months, or a decimal comma between a space and a digit. The choice has no bearing on which tables are accepted, or on what they print.
-10. An error marks its place in the text just as it was typed.
+8. Ignoring capitals has no bearing on which tables are accepted, or on what they print.
 
 ## Other rules
 - A fraction of a day is refused unless the caller sets `splits_days`, since a calendar day can last 23 or 25 hours. Each part is then split by itself, so `0.5w 0.5d` is 3 days and 24 hours.
