@@ -1,7 +1,7 @@
 // Reads text from left to right, and stops at its first fault. This file has what all the styles
 // share.
 
-part styles/clock, styles/iso, styles/numbers, styles/worded
+part reader/clock, reader/iso, reader/points_and_commas, reader/worded
 
 import scan
 import ./grammar { Reading }
