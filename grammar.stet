@@ -53,7 +53,7 @@ pub spec fn worded(
 
   next = try worded_part(before, allows_one, words, options)
   if tokens.is_blank(next.rest) {
-    return if could_have_months(next) or could_have_minutes(next) { none } else { next }
+    return if has_misleading_word(next) { none } else { next }
   }
 
   worded(
@@ -62,37 +62,6 @@ pub spec fn worded(
     words,
     options,
   )
-}
-
-pub spec fn could_have_months(reading: Reading) -> Bool {
-  parts = reading.parts
-  reading.has_doubtful_word
-    and (has_unit(parts, :year) or has_unit(parts, :week) or has_unit(parts, :day))
-    and not has_unit(parts, :month)
-    and any at in 0..parts.size { parts[at].unit == :minute and not is_past_months(parts, at) }
-}
-
-// Whether the parts have come down to weeks, days or hours just before this one, and don't go back
-// up to years after it.
-pub spec fn is_past_months(parts: [Part], at: Int) -> Bool {
-  0 < at < parts.size
-    and parts[at - 1].unit is :week | :day | :hour
-    and (every earlier in 0..at { Int(parts[earlier].unit) <= Int(parts[at - 1].unit) })
-    and every later in at..parts.size { parts[later].unit != :year }
-}
-
-pub spec fn could_have_minutes(reading: Reading) -> Bool {
-  parts = reading.parts
-  reading.has_doubtful_word
-    and not has_unit(parts, :minute)
-    and any at in 0..parts.size { parts[at].unit == :month and is_place_for_minutes(parts, at) }
-}
-
-// Whether a unit shorter than a month comes before this part, or seconds or less come right after.
-pub spec fn is_place_for_minutes(parts: [Part], at: Int) -> Bool {
-  0 <= at < parts.size
-    and ((any earlier in 0..at { Int(parts[earlier].unit) > Int(Unit.month) })
-      or (at + 1 < parts.size and Int(parts[at + 1].unit) > Int(Unit.minute)))
 }
 
 pub spec fn after_separator(text: [u8], words: Vocabulary, options: Options) -> [u8] {
@@ -264,6 +233,43 @@ pub spec fn is_doubtful(word: [u8], unit: Unit, words: Vocabulary) -> Bool {
 // The table can only be asked about bytes that a Str could hold.
 spec fn as_text(bytes: [u8]) -> Str? {
   if bytes.size <= Size.max_items() { bytes.utf8() } else { none }
+}
+
+// ## Months or minutes
+
+// Whether a doubtful word for one of these units stands where the other would, and the text doesn't
+// have that other unit.
+pub spec fn has_misleading_word(reading: Reading) -> Bool {
+  parts = reading.parts
+  reading.has_doubtful_word and any at in 0..parts.size {
+    match parts[at].unit {
+      :month => not has_unit(parts, :minute) and is_place_for_minutes(parts, at)
+      :minute => not has_unit(parts, :month) and is_place_for_months(parts, at)
+      else => false
+    }
+  }
+}
+
+// Whether a unit shorter than a month comes before this part, or seconds or less come right after.
+pub spec fn is_place_for_minutes(parts: [Part], at: Int) -> Bool {
+  0 <= at < parts.size
+    and ((any earlier in 0..at { Int(parts[earlier].unit) > Int(Unit.month) })
+      or (at + 1 < parts.size and Int(parts[at + 1].unit) > Int(Unit.minute)))
+}
+
+// Whether the text has years, weeks or days, and hasn't got past the months by this part.
+pub spec fn is_place_for_months(parts: [Part], at: Int) -> Bool {
+  (has_unit(parts, :year) or has_unit(parts, :week) or has_unit(parts, :day))
+    and not is_past_months(parts, at)
+}
+
+// Whether the parts have come down to weeks, days or hours just before this one, and don't go back
+// up to years after it.
+pub spec fn is_past_months(parts: [Part], at: Int) -> Bool {
+  0 < at < parts.size
+    and parts[at - 1].unit is :week | :day | :hour
+    and (every earlier in 0..at { Int(parts[earlier].unit) <= Int(parts[at - 1].unit) })
+    and every later in at..parts.size { parts[later].unit != :year }
 }
 
 // ## Clocks

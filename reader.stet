@@ -1,7 +1,7 @@
 // Reads text from left to right, and stops at its first fault. This file has what all the styles
 // share.
 
-part reader/clock, reader/iso, reader/points_and_commas, reader/worded
+part reader/clock, reader/iso, reader/months_or_minutes, reader/points_and_commas, reader/worded
 
 import scan
 import ./grammar { Reading }
@@ -34,6 +34,7 @@ type Reader {
   signs: Signs = :no_parts,
   tally: Tally = Tally(),
   // The error to give if a word for months or minutes turns out to stand where the other would.
+  // A second such word replaces the first, but then the text has both units, and neither is blamed.
   doubtful_word: ParseError? = none,
 }
   claim @scanner.rest == @scanner.text.bytes[@scanner.offset()..]

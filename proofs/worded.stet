@@ -263,5 +263,5 @@ proof fn doubt_is_harmless(reading: Reading, terms: [Term], is_negative: Bool) {
   require are_ordered(terms), are_read_from(reading.parts, terms, is_negative)
   require if reading.has_doubtful_word { not has_doubtful_order(terms) }
 
-  claim not grammar.could_have_months(reading) and not grammar.could_have_minutes(reading)
+  claim not grammar.has_misleading_word(reading)
 }

@@ -22,29 +22,7 @@ fn Reader.read_worded(edit self, words: Vocabulary) fails ParseError {
     allows_one = @skip_separator(words)
   }
 
-  // Neither of these holds if there are both months and minutes, so it's about the doubtful word.
-  if @doubtful_word is some(error)
-      and (minutes_could_be_months(@tally.units) or months_could_be_minutes(@tally.units)) {
-    fail error
-  }
-}
-
-// Whoever writes 1y6m, 6m3d or 3d6m1y probably means months.
-fn minutes_could_be_months(units: [Unit]) -> Bool {
-  if units.has(:month) or not units.any(unit => unit is :year | :week | :day) { return false }
-  at = units.find(:minute) else return false
-  previous = units[..at].last() else return true
-  previous is not :week | :day | :hour
-    or units[..at].any(unit => Int(unit) > Int(previous))
-    or units[at..].has(:year)
-}
-
-// Whoever writes 1h30m or 5m30s probably means minutes.
-fn months_could_be_minutes(units: [Unit]) -> Bool {
-  if units.has(:minute) { return false }
-  at = units.find(:month) else return false
-  units[..at].any(unit => unit != :year)
-    or (units.get(at + 1) is some(next) and next.is_seconds_or_shorter())
+  @refuse_doubtful_word()
 }
 
 fn Reader.read_part(edit self, allows_one: Bool, words: Vocabulary) fails ParseError {
