@@ -81,20 +81,19 @@ pub spec fn Listing.word(self, at: Int) -> List<u8> {
 
 // Whether the table has every unit, and no doubtful word stands where it would be refused.
 pub spec fn Listing.is_clear(self) -> Bool {
-  (every term in @terms { @words.has(term.unit) })
-    and not (@terms.size > 1
-      and @terms[0].unit == :year
-      and @terms[1].unit == :minute
-      and grammar.is_doubtful(@word(1), :minute, @words))
-    and every at in 0..@terms.size {
-      not (is_month_before_seconds(@terms, at) and grammar.is_doubtful(@word(at), :month, @words))
-    }
+  (every term in @terms { @words.has(term.unit) }) and every at in 0..@terms.size {
+    not (is_misleading_place(@terms, at)
+      and grammar.is_doubtful(@word(at), @terms[at].unit, @words))
+  }
 }
 
-spec fn is_month_before_seconds(terms: [Term], at: Int) -> Bool {
-  0 <= at < terms.size - 1
-    and terms[at].unit == :month
-    and Int(terms[at + 1].unit) > Int(Unit.minute)
+// Whether this term is minutes right after years, or months right before seconds or less.
+spec fn is_misleading_place(terms: [Term], at: Int) -> Bool {
+  0 <= at < terms.size and match terms[at].unit {
+    :minute => at > 0 and terms[at - 1].unit == :year
+    :month => at + 1 < terms.size and Int(terms[at + 1].unit) > Int(Unit.minute)
+    else => false
+  }
 }
 
 // ## A clock

@@ -1,6 +1,5 @@
 // Prints a span in each style. The reader has to take all of these without any options.
 
-import ./grammar
 import ./layout { Listing }
 import ./plurals { form_for }
 import ./span { Span, Unit }
@@ -155,7 +154,8 @@ fn word_for(term: Term, style: Style, words: Vocabulary) -> Str {
   if style == :worded { row.in_form(form_for(term, words.plural_rule)) } else { row.short }
 }
 
-// Splits a span among the table's units, and leaves out those that it has none of.
+// Splits a span among the table's units, and leaves out those that it has none of, unless zero days
+// are needed.
 fn terms_in(span: Span, style: Style, words: Vocabulary) -> List<Term> {
   claim every term in result { words.has(term.unit) }
   claim result.size > 0 and describe(result, span)
@@ -163,36 +163,29 @@ fn terms_in(span: Span, style: Style, words: Vocabulary) -> List<Term> {
 
   if span == Span.zero() { return [Term.zero(:second)] }
   months = split_without_zeros(span, :months, words.units_of(:months))
-  days = split_without_zeros(span, :days, words.units_of(:days))
+  var days = split_without_zeros(span, :days, words.units_of(:days))
   time = split_without_zeros(span, :nanoseconds, words.units_of(:nanoseconds))
+  if days.is_empty()
+      and months.last() is some(before)
+      and time.first() is some(after)
+      and needs_zero_days(before, after, style, words) {
+    days.push(Term.zero(:day))
+  }
+
   proof splits_describe(months, days, time, span)
-  var terms = months + days + time
-  prove every term in terms { words.has(term.unit) }
+  months + days + time
+}
 
-  // The reader refuses 1y6m, so a year and six minutes is 1y0d6m.
-  if terms is [first, next, ..]
-      and first.unit == :year
-      and next.unit == :minute
-      and words.is_doubtful(word_for(next, style, words), next.unit) {
-    terms.insert(1, Term.zero(:day))
+// Whether the reader would doubt one of two terms if nothing stood between them. It refuses 1y6m,
+// and 5m30s if m is months, so those are printed as 1y0d6m and 5m0d30s.
+fn needs_zero_days(before: Term, after: Term, style: Style, words: Vocabulary) -> Bool {
+  proved require words.has(before.unit) and words.has(after.unit)
+
+  suspect = match before.unit {
+    :year if after.unit == :minute => after
+    :month if after.unit.is_seconds_or_shorter() => before
+    else => return false
   }
 
-  // If m is months, the reader refuses 5m30s, so five months and 30 seconds is 5m0d30s.
-  if months.last() is some(last)
-      and days.is_empty()
-      and time.first() is some(next)
-      and next.unit.is_seconds_or_shorter()
-      and words.is_doubtful(word_for(last, style, words), last.unit) {
-    terms.insert(months.size, Term.zero(:day))
-  }
-
-  // These steps keep the proof quick.
-  spec listing = Listing { terms, is_negative: span.is_negative(), style, words }
-  prove if terms.size > 1 and terms[0].unit == :year and terms[1].unit == :minute {
-    not grammar.is_doubtful(listing.word(1), terms[1].unit, words)
-  } by {
-    prove listing.word(1) == word_for(terms[1], style, words)
-  }
-
-  terms
+  words.is_doubtful(word_for(suspect, style, words), suspect.unit)
 }

@@ -42,12 +42,11 @@ spec fn Listing.is_read_to(self, reading: Reading, at: Int) -> Bool {
   0 <= at <= @terms.size
     and are_read_from(reading.parts, @terms[..at], @is_negative)
     and reading.signs == @signs_before(at)
-    and if reading.has_doubtful_word { not has_doubtful_order(@terms) }
+    and if reading.has_doubtful_word { not has_misleading_place(@terms) }
 }
 
-spec fn has_doubtful_order(terms: [Term]) -> Bool {
-  (terms.size > 1 and terms[0].unit == :year and terms[1].unit == :minute)
-    or any at in 0..terms.size { is_month_before_seconds(terms, at) }
+spec fn has_misleading_place(terms: [Term]) -> Bool {
+  any at in 0..terms.size { is_misleading_place(terms, at) }
 }
 
 proof fn listing_is_read_from(
@@ -202,7 +201,7 @@ proof fn item_is_read(
   number_is_read(listing.has_minus(at), term.numeral(1), named, listing.words.marks)
   prove after_part(before.signs, tokens.first_sign(before.rest)) == listing.signs_before(at + 1)
   prove if grammar.is_doubtful(word, term.unit, listing.words) {
-    not has_doubtful_order(listing.terms)
+    not has_misleading_place(listing.terms)
   }
 
   if grammar.unit_word(before.at(named), listing.words, options) is some((_, after)) {
@@ -261,7 +260,7 @@ proof fn unit_word_is_read(
 // and months only stand where minutes would if seconds or less follow them.
 proof fn doubt_is_harmless(reading: Reading, terms: [Term], is_negative: Bool) {
   require are_ordered(terms), are_read_from(reading.parts, terms, is_negative)
-  require if reading.has_doubtful_word { not has_doubtful_order(terms) }
+  require if reading.has_doubtful_word { not has_misleading_place(terms) }
 
   claim not grammar.has_misleading_word(reading)
 }
