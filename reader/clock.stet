@@ -32,6 +32,7 @@ fn Reader.read_clock(edit self, sign: Sign, first: Number, marks: Marks, start: 
   while @scanner.rest.starts_with(":") {
     invariant @reading() == before.at(@scanner.rest)
     invariant 1 <= fields.size <= 3 and (fields.size > 1 or @scanner.rest.starts_with(":"))
+    invariant not tokens.starts_with_mark(@scanner.rest, ",")
     invariant grammar.clock_fields(fields.map(numeral_of), @scanner.rest, marks)
       == grammar.clock_fields([numeral_of(first)], before.rest, marks)
 
@@ -43,7 +44,6 @@ fn Reader.read_clock(edit self, sign: Sign, first: Number, marks: Marks, start: 
     fields.push(@read_clock_field(marks, start))
   }
 
-  @refuse_comma()
   units =
     clock_units(fields.size == 3, @options.clock_start) else fail @error(:ambiguous_clock, start)
 
@@ -69,14 +69,19 @@ fn Reader.read_clock_field(edit self, marks: Marks, clock_start: Size) -> Number
 
   spec found = grammar.clock_field(old @scanner.rest, marks)
 
-  claim succeeds == (found is not none)
+  claim succeeds == (found is some((_, rest)) and not tokens.starts_with_mark(rest, ","))
   claim if succeeds { found == (numeral_of(result), @scanner.rest.bytes) }
   claim @reading() == (old self).reading().at(@scanner.rest)
   claim if fails error { error.points_into(@scanner.text) }
 
   start = @scanner.offset()
   field = read_number(edit @scanner, marks.decimal_set()) else fail @error_ahead(:expected_number)
+
+  // A bad number covers the whole clock, so it's blamed before this field is.
+  if field.whole is not ['0'..='5', _] and not @is_in_bad_number(marks) {
+    fail @error(:bad_clock, start)
+  }
+
   @refuse_stray_mark(marks, clock_start)
-  if field.whole is not ['0'..='5', _] { fail @error(:bad_clock, start) }
   field
 }

@@ -1,8 +1,27 @@
-// Reads a number's groups of thousands, and refuses the marks that a table has no place for.
+// Decides what becomes of each point and comma outside ISO 8601, apart from a decimal mark that
+// `read_number` takes. The sections follow a part from left to right.
 
 part of reader
 
 const marks_and_colon = ascii_set(".,:")
+
+// ## Before a number
+
+// Only the first number may start with its point, or "1 hr.30 min" would have 0.3 minutes. None may
+// start with a comma.
+fn Reader.refuse_leading_mark(self, marks: Marks) fails ParseError {
+  claim fails
+    == (tokens.starts_with_mark(@scanner.rest, either_mark)
+      and (@signs != :no_parts or marks.decimal == :comma))
+  claim if fails error { error.points_into(@scanner.text) }
+
+  allows_point = @signs == :no_parts and marks.decimal == :point
+  if not allows_point and is_before_digit(@scanner, either_mark) {
+    fail @error_ahead(:expected_number)
+  }
+}
+
+// ## Between groups of thousands
 
 // Whether the number that was just read is the first group of a longer one.
 fn Reader.is_after_first_group(self, number: Number, marks: Marks) -> Bool {
@@ -50,14 +69,26 @@ fn Reader.read_groups(edit self, first: Number, marks: Marks, start: Size) -> (L
   }
 }
 
+// ## After a number
+
 // Checks that the number or the clock that began at `start` doesn't go on with another mark.
 fn Reader.refuse_stray_mark(self, marks: Marks, start: Size) fails ParseError {
   proved require @is_past(start)
 
-  claim fails == (marks.are_strict() and tokens.starts_with_mark(@scanner.rest, either_mark))
+  claim fails == (@is_in_bad_number(marks) or tokens.starts_with_mark(@scanner.rest, ","))
   claim if fails error { error.points_into(@scanner.text) }
 
-  if marks.are_strict() and is_before_digit(@scanner, either_mark) { fail @bad_number(start) }
+  if @is_in_bad_number(marks) { fail @bad_number(start) }
+
+  // These are the default marks, and some people write 1,500 for 1500, and others for 1.5.
+  if is_before_digit(@scanner, ",") { fail @error_ahead(:ambiguous_comma) }
+}
+
+// Whether the number that was just read goes on with a mark that the table rules out.
+fn Reader.is_in_bad_number(self, marks: Marks) -> Bool {
+  claim result == (marks.are_strict() and tokens.starts_with_mark(@scanner.rest, either_mark))
+
+  marks.are_strict() and is_before_digit(@scanner, either_mark)
 }
 
 // Blames all of the number or the clock that began at `start`, including what's still to be read.
@@ -78,10 +109,25 @@ fn Reader.bad_number(self, start: Size) -> ParseError {
   ParseError { problem: :bad_number, start, end: ahead.offset() }
 }
 
-// Some people write 1,500 for 1500, and others for 1.5.
-fn Reader.refuse_comma(self) fails ParseError {
-  claim fails == tokens.starts_with_mark(@scanner.rest, ",")
-  claim if fails error { error.points_into(@scanner.text) }
+// ## Between parts
 
-  if is_before_digit(@scanner, ",") { fail @error_ahead(:ambiguous_comma) }
+// An abbreviation may end with a period.
+fn Reader.skip_period(edit self) {
+  if not is_before_digit(@scanner, ".") { _ = @scanner.eat(".") }
+}
+
+// Consumes any spaces and one comma among them, and returns whether there was a comma.
+fn Reader.eat_comma(edit self, marks: Marks) -> Bool fails ParseError {
+  start = @scanner.offset()
+  @skip_spaces()
+
+  // "1 Std ,5 Min" could have five minutes or half of one.
+  is_after_space = @scanner.offset() > start
+  if marks.decimal == :comma and is_after_space and is_before_digit(@scanner, ",") {
+    fail @error_ahead(:expected_number)
+  }
+
+  has_comma = @scanner.eat(",")
+  if has_comma { @skip_spaces() }
+  has_comma
 }

@@ -35,14 +35,9 @@ fn Reader.read_part(edit self, allows_one: Bool, words: Vocabulary) fails ParseE
   sign = read_sign(edit @scanner)
   @skip_spaces()
 
-  // Only the first number may start with its point, or "1 hr.30 min" would have 0.3 minutes. None
-  // may start with a comma.
   marks = words.marks
   spec unsigned = @scanner.rest.bytes
-  if (not is_first or marks.decimal == :comma) and is_before_digit(@scanner, either_mark) {
-    fail @error_ahead(:expected_number)
-  }
-
+  @refuse_leading_mark(marks)
   number = read_number(edit @scanner, marks.decimal_set()) else {
     if not (allows_one and @eat_word(:one, words)) { fail @error_ahead(:expected_number) }
     return @add_with_unit(sign, Number { whole: "1".bytes }, words, start)
@@ -60,7 +55,6 @@ fn Reader.read_part(edit self, allows_one: Bool, words: Vocabulary) fails ParseE
   @refuse_stray_mark(marks, start)
   prove grammar.plain_numeral(unsigned, marks) == (numeral_of(number), @scanner.rest.bytes)
   if @scanner.rest.starts_with(":") { return @read_clock(sign, number, marks, start) }
-  @refuse_comma()
 
   // Zero is the same in every unit, so it doesn't need one.
   if is_first and number.is_zero() and @is_at_end() { return }
@@ -81,9 +75,7 @@ fn Reader.add_with_unit(edit self, sign: Sign, number: Number, words: Vocabulary
   unit = @read_unit(words, start)
   @apply_sign(sign, start)
   @add(number, unit, start)
-
-  // An abbreviation may end with a period.
-  if not is_before_digit(@scanner, ".") { _ = @scanner.eat(".") }
+  @skip_period()
 }
 
 // Reads the unit of the number that began at `start`.
@@ -113,22 +105,19 @@ fn Reader.read_unit(edit self, words: Vocabulary, start: Size) -> Unit fails Par
 
 // Between two parts there may be a comma, a joiner, both or neither. Returns whether there was
 // either.
-fn Reader.skip_separator(edit self, words: Vocabulary) -> Bool {
-  claim result == grammar.has_separator(old @scanner.rest, words, @options)
-  claim @reading()
-    == (old self).reading().at(grammar.after_separator(old @scanner.rest, words, @options))
+fn Reader.skip_separator(edit self, words: Vocabulary) -> Bool fails ParseError {
+  spec before = (old self).reading()
+  spec after = before.at(grammar.after_separator(before.rest, words, old @options))
+  spec is_separated = grammar.has_separator(before.rest, words, old @options)
 
-  start = @scanner.offset()
-  @skip_spaces()
-
-  // In "1 Std ,5 Min" the comma could be a decimal one, so it's left for the next part to refuse.
-  is_after_space = @scanner.offset() > start
-  if words.marks.decimal == :comma and is_after_space and is_before_digit(@scanner, ",") {
-    return false
+  claim if succeeds { result == is_separated and @reading() == after }
+  claim if fails {
+    grammar.worded_part(after, is_separated, words, @options) is none
   }
 
-  has_comma = @scanner.eat(",")
-  if has_comma { @skip_spaces() }
+  claim if fails error { error.points_into(@scanner.text) }
+
+  has_comma = @eat_comma(words.marks)
   has_joiner = @eat_word(:joiner, words)
   @skip_spaces()
   has_comma or has_joiner
