@@ -1,7 +1,12 @@
 // Reads text from left to right, and stops at its first fault. This file has what all the styles
 // share.
 
-part reader/clock, reader/iso, reader/months_or_minutes, reader/points_and_commas, reader/worded
+part reader/amount
+part reader/clock
+part reader/iso
+part reader/months_or_minutes
+part reader/points_and_commas
+part reader/worded
 
 import scan
 import ./grammar { Reading }
@@ -161,7 +166,9 @@ fn read_word(edit scanner: scan.Scanner) -> Str {
   scanner.eat_chars_while(is_word_char)
 }
 
-fn read_spaces(edit scanner: scan.Scanner) {
+// This runs several times for each part, and seldom finds a space, so a call would be much of its
+// cost.
+inline fn read_spaces(edit scanner: scan.Scanner) {
   claim scanner.rest == tokens.after_spaces(old scanner.rest) and has_advanced(scanner, old scanner)
 
   _ = scanner.eat_chars_while(char => char.is_space())

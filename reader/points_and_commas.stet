@@ -32,9 +32,8 @@ fn Reader.is_after_first_group(self, number: Number, marks: Marks) -> Bool {
     and is_before_digit(@scanner, either_mark)
 }
 
-// Reads the later groups of the number that began at `start`. Returns the digits of all its groups,
-// and those of its fraction.
-fn Reader.read_groups(edit self, first: Number, marks: Marks, start: Size) -> (List<u8>, [u8])
+// Reads the later groups of the number that began at `start`, and returns the whole number.
+fn Reader.read_groups(edit self, first: Number, marks: Marks, start: Size) -> Grouped
     fails ParseError {
   proved require @is_past(start)
     and tokens.starts_with_mark(@scanner.rest, grammar.separators(marks))
@@ -43,10 +42,9 @@ fn Reader.read_groups(edit self, first: Number, marks: Marks, start: Size) -> (L
 
   claim succeeds == (found is not none)
   claim if succeeds {
-    found == (Numeral { whole: result.0, fraction: result.1 }, @scanner.rest.bytes)
+    found == (Numeral { whole: result.whole, fraction: result.fraction }, @scanner.rest.bytes)
   }
 
-  claim if succeeds { is_digits(result.0) and is_digits(result.1) }
   claim @reading() == (old self).reading().at(@scanner.rest)
   claim if fails error { error.points_into(@scanner.text) }
 
@@ -62,7 +60,9 @@ fn Reader.read_groups(edit self, first: Number, marks: Marks, start: Size) -> (L
     group = read_number(edit @scanner, marks.decimal_set()) else never
     if group.whole.size != 3 { fail @bad_number(start) }
     whole.extend(group.whole)
-    if not is_before_digit(@scanner, marks_and_colon) { return (whole, group.fraction) }
+    if not is_before_digit(@scanner, marks_and_colon) {
+      return Grouped { whole, fraction: group.fraction }
+    }
 
     // Fractions and clocks have no groups.
     if not group.fraction.is_empty() or @scanner.rest.starts_with(":") { fail @bad_number(start) }

@@ -30,35 +30,21 @@ fn Reader.read_part(edit self, allows_one: Bool, words: Vocabulary) fails ParseE
   claim @follows(grammar.worded_part((old self).reading(), allows_one, words, @options), succeeds)
   claim if fails error { error.points_into(@scanner.text) }
 
-  is_first = @signs == :no_parts
   start = @scanner.offset()
   sign = read_sign(edit @scanner)
   @skip_spaces()
-
-  marks = words.marks
-  spec unsigned = @scanner.rest.bytes
-  @refuse_leading_mark(marks)
-  number = read_number(edit @scanner, marks.decimal_set()) else {
-    if not (allows_one and @eat_word(:one, words)) { fail @error_ahead(:expected_number) }
-    return @add_with_unit(sign, Number { whole: "1".bytes }, words, start)
+  amount = @read_amount(allows_one, words, start)
+  if amount is :plain(number) {
+    if @scanner.rest.starts_with(":") { return @read_clock(sign, number, words.marks, start) }
+    if @is_bare_zero(number) { return }
   }
 
-  // A word for one can't start as a number does.
-  prove not grammar.starts_with(unsigned, :one, words, @options)
-  prove @is_after_first_group(number, marks)
-    == (marks.groups_thousands and grammar.starts_with_group(unsigned, marks))
-  if @is_after_first_group(number, marks) {
-    (whole, fraction) = @read_groups(number, marks, start)
-    return @add_with_unit(sign, Number { whole, fraction }, words, start)
-  }
+  @add_with_unit(sign, amount.number(), words, start)
+}
 
-  @refuse_stray_mark(marks, start)
-  prove grammar.plain_numeral(unsigned, marks) == (numeral_of(number), @scanner.rest.bytes)
-  if @scanner.rest.starts_with(":") { return @read_clock(sign, number, marks, start) }
-
-  // Zero is the same in every unit, so it doesn't need one.
-  if is_first and number.is_zero() and @is_at_end() { return }
-  @add_with_unit(sign, number, words, start)
+// Zero is the same in every unit, so it doesn't need one if it's the whole duration.
+fn Reader.is_bare_zero(self, number: Number) -> Bool {
+  @signs == :no_parts and number.is_zero() and @is_at_end()
 }
 
 // Reads the rest of a part, whose sign and number began at `start`, and adds it.
