@@ -118,6 +118,18 @@ fn Reader.skip_period(edit self) {
 
 // Consumes any spaces and one comma among them, and returns whether there was a comma.
 fn Reader.eat_comma(edit self, marks: Marks) -> Bool fails ParseError {
+  spec text = (old @scanner.rest).bytes
+  spec spaced = tokens.after_spaces(text)
+
+  claim fails == (tokens.starts_with_byte(spaced, ',') and not grammar.has_comma(text, marks))
+  claim if succeeds {
+    result == grammar.has_comma(text, marks)
+      and @reading()
+        == (old self).reading().at(if result { tokens.after_spaces(spaced[1..]) } else { spaced })
+  }
+
+  claim if fails error { error.points_into(@scanner.text) }
+
   start = @scanner.offset()
   @skip_spaces()
 
