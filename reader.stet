@@ -108,13 +108,7 @@ fn Reader.add(edit self, number: Number, unit: Unit, start: Size) fails ParseErr
   claim @follows((old self).reading().with_part(numeral_of(number), unit, @options), succeeds)
   claim if fails error { error.points_into(@scanner.text) }
 
-  {
-    if @options.splits_days and unit.count == :days {
-      @tally.add_days_and_time(number, unit, @signs.is_negative)
-    } else {
-      @tally.add(number, unit, @signs.is_negative)
-    }
-  } catch problem {
+  @tally.add(number, unit, @signs.is_negative, @options.splits_days) catch problem {
     fail @error(problem, start)
   }
 }

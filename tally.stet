@@ -1,7 +1,7 @@
 // Adds up the parts of a duration. Every style is read into a Tally, so the rules about amounts are
 // all here.
 
-import ./number { Number, multiplies_by_halves, ten_to }
+import ./number { Number, max_magnitude, multiplies_by_halves, ten_to }
 import ./parts { Part, fits, has_unit, have_sign, is_duration, is_total_of, numeral_of }
 import ./problem { Problem }
 import ./span { Count, Span, Unit }
@@ -28,132 +28,74 @@ pub fn Tally.new() -> Tally {
 
 pub fn Tally.has(self, unit: Unit) -> Bool { @units.has(unit) }
 
-// Adds one part, such as 1.5 hours.
-pub fn Tally.add(edit self, number: Number, unit: Unit, is_negative: Bool) fails Problem {
-  // The new count is exactly total / scale.
-  spec scale = ten_to(number.fraction.size)
-  spec amount = number.without_point() * unit.size
-  spec total = (old self).span.get(unit.count) * scale + if is_negative { -amount } else { amount }
-
-  claim if succeeds { @span.get(unit.count) * scale == total }
-  claim every count: Count {
-    if count != unit.count { @span.get(count) == (old self).span.get(count) }
+// Adds one part, such as 1.5 hours. With `splits_days`, what's left after a part's whole days is a
+// fraction of 24 hours.
+pub fn Tally.add(
+  edit self,
+  number: Number,
+  unit: Unit,
+  is_negative: Bool,
+  splits_days: Bool = false,
+) fails Problem {
+  spec before = old self
+  spec part = Part {
+    numeral: numeral_of(number),
+    unit,
+    is_negative,
+    is_split: splits_days and unit.count == :days,
   }
 
-  claim if (old self).has(unit) { fails :repeated_unit(_) }
-  claim if succeeds {
-    every other: Unit { @has(other) == (other == unit or (old self).has(other)) }
+  // The type's claims say what this makes of the span and the units.
+  claim if succeeds { @parts == before.parts + [part] and part.is_exact() }
+
+  // A part with the sign of the earlier ones is added exactly if they all still make a duration.
+  claim if is_duration(before.parts) and have_sign(before.parts, is_negative) {
+    succeeds == is_duration(before.parts + [part])
   }
 
-  // A part is refused only for a reason that's true, and then nothing changes.
+  // A repeat is named before any other problem. Any problem is a true one, and changes nothing.
+  claim if before.has(unit) { fails :repeated_unit(_) }
   claim if fails problem {
-    match problem {
-      :repeated_unit(repeated) => repeated == unit and (old self).has(unit)
-      :inexact_fraction(count) => count == unit.count and amount % scale != 0
-      :overflow => not Int.min_value() * scale <= total <= Int.max_value() * scale
-      :mixed_signs => opposes((old self).span, is_negative)
-      else => false
-    }
+    before.has_problem_with(part, problem) and identical(self, before)
   }
-
-  claim if fails { identical(self, old self) }
-
-  spec part = Part { numeral: numeral_of(number), unit, is_negative, is_split: false }
-
-  claim @follows(old self, part, succeeds)
 
   proof next_part(self, part)
-  prove part.is_exact() == (amount % scale == 0)
-  prove part.magnitude() == amount / scale
-  proof multiplies_by_halves(number, unit.size)
-  @admit(unit, is_negative)
-  whole = number.whole_value() else fail :overflow
-  fraction = number.fraction_times(unit.size) else fail :inexact_fraction(unit.count)
-  magnitude = whole * unit.size + fraction
-  prove total == (@span.get(unit.count) + if is_negative { -magnitude } else { magnitude }) * scale
-  @span = plus(@span, unit.count, magnitude, is_negative) else fail :overflow
+  if @has(unit) { fail :repeated_unit(unit) }
+  if has_other_sign(@span, is_negative) { fail :mixed_signs }
+  (magnitude, time) = measure(number, unit, splits_days and unit.count == :days)
+  var span = plus(@span, unit.count, magnitude, is_negative) else fail :overflow
+  if time > 0 {
+    span = plus(span, :nanoseconds, time, is_negative) else fail :overflow
+  }
+
+  @span = span
   @units.push(unit)
   @parts = proof_only(@parts + [part])
 }
 
-// Adds days or weeks as `add` does, but takes what's left after the whole days as a fraction of 24
-// hours.
-pub fn Tally.add_days_and_time(edit self, number: Number, unit: Unit, is_negative: Bool)
-    fails Problem {
-  proved require unit.count == :days
-
-  // The part is exactly amount / scale nanoseconds.
-  spec scale = ten_to(number.fraction.size)
-  spec amount = number.without_point() * unit.size * day_of_24_hours
-  spec direction = if is_negative { -1 } else { 1 }
-  spec nanoseconds = amount / scale
-
-  claim if succeeds {
-    more_days = direction * (@span.days - (old self).span.days)
-    more_time = direction * (@span.nanoseconds - (old self).span.nanoseconds)
-    (more_days * day_of_24_hours + more_time) * scale == amount and 0 <= more_time < day_of_24_hours
+// Whether it's true that adding this part would have this problem.
+pub spec fn Tally.has_problem_with(self, part: Part, problem: Problem) -> Bool {
+  match problem {
+    :repeated_unit(unit) => unit == part.unit and @has(unit)
+    :inexact_fraction(count) => not part.is_exact()
+      and count == if part.is_split { :nanoseconds } else { part.unit.count }
+    :overflow => not has_room(@span, part)
+    :mixed_signs => opposes(@span, part.is_negative)
+    else => false
   }
-
-  claim @span.months == (old self).span.months
-  claim if (old self).has(unit) { fails :repeated_unit(_) }
-  claim if succeeds {
-    every other: Unit { @has(other) == (other == unit or (old self).has(other)) }
-  }
-
-  // A part is refused only for a reason that's true, and then nothing changes.
-  claim if fails problem {
-    before = (old self).span
-    match problem {
-      :repeated_unit(repeated) => repeated == unit and (old self).has(unit)
-      :inexact_fraction(count) => count == :nanoseconds and amount % scale != 0
-      :overflow => not fits(before.days + direction * (nanoseconds / day_of_24_hours))
-        or not fits(before.nanoseconds + direction * (nanoseconds % day_of_24_hours))
-      :mixed_signs => opposes(before, is_negative)
-      else => false
-    }
-  }
-
-  claim if fails { identical(self, old self) }
-
-  spec part = Part { numeral: numeral_of(number), unit, is_negative, is_split: true }
-
-  claim @follows(old self, part, succeeds)
-
-  proof next_part(self, part)
-  prove part.is_exact() == (amount % scale == 0)
-  prove part.magnitude() == nanoseconds
-  proof multiplies_by_halves(number, unit.size * day_of_24_hours)
-  @admit(unit, is_negative)
-  whole = number.whole_value() else fail :overflow
-  fraction =
-    number.fraction_times(unit.size * day_of_24_hours) else fail :inexact_fraction(:nanoseconds)
-  days = whole * unit.size + fraction / day_of_24_hours
-  prove nanoseconds == whole * unit.size * day_of_24_hours + fraction
-  prove days == nanoseconds / day_of_24_hours
-  prove fraction % day_of_24_hours == nanoseconds % day_of_24_hours
-  with_days = plus(@span, :days, days, is_negative) else fail :overflow
-  @span = plus(with_days, :nanoseconds, fraction % day_of_24_hours, is_negative) else fail :overflow
-  @units.push(unit)
-  @parts = proof_only(@parts + [part])
 }
 
-// A part with the sign of the earlier ones is added exactly if they all still make a duration.
-pub spec fn Tally.follows(self, before: Tally, part: Part, was_added: Bool) -> Bool {
-  @parts == (if was_added { before.parts + [part] } else { before.parts })
-    and if is_duration(before.parts) and have_sign(before.parts, part.is_negative) {
-      was_added == is_duration(before.parts + [part])
-    }
+spec fn has_room(span: Span, part: Part) -> Bool {
+  fits(span.months + part.amount(:months))
+    and fits(span.days + part.amount(:days))
+    and fits(span.nanoseconds + part.amount(:nanoseconds))
 }
 
 proof fn next_part(tally: Tally, part: Part) {
   claim if is_duration(tally.parts) and have_sign(tally.parts, part.is_negative) {
     not opposes(tally.span, part.is_negative)
       and is_duration(tally.parts + [part])
-        == (part.is_exact()
-          and not tally.has(part.unit)
-          and fits(tally.span.months + part.amount(:months))
-          and fits(tally.span.days + part.amount(:days))
-          and fits(tally.span.nanoseconds + part.amount(:nanoseconds)))
+        == (part.is_exact() and not tally.has(part.unit) and has_room(tally.span, part))
   } by {
     parts.one_more_part(tally.parts, part)
     parts.totals_have_the_sign(tally.parts, part.is_negative)
@@ -165,14 +107,35 @@ spec fn opposes(span: Span, is_negative: Bool) -> Bool {
   Count.all.any(count => span.get(count).sign() == if is_negative { 1 } else { -1 })
 }
 
-// Checks that a part may join the others.
-fn Tally.admit(self, unit: Unit, is_negative: Bool) fails Problem {
-  if @has(unit) { fail :repeated_unit(unit) }
-  if has_other_sign(@span, is_negative) { fail :mixed_signs }
-}
-
 fn has_other_sign(span: Span, is_negative: Bool) -> Bool {
   if is_negative { span != Span.zero() and not span.is_negative() } else { span.is_negative() }
+}
+
+// Returns how many of the unit's count a number stands for, and the nanoseconds that are left over
+// if it's split.
+fn measure(number: Number, unit: Unit, is_split: Bool) -> (i128, Int) fails Problem {
+  proved require not is_split or unit.count == :days
+
+  spec part = Part { numeral: numeral_of(number), unit, is_negative: false, is_split }
+  spec time = if is_split { part.amount(:nanoseconds) } else { 0 }
+
+  claim if succeeds {
+    part.is_exact() and result.0 == part.amount(unit.count) and result.1 == time
+  }
+
+  claim if fails :overflow { part.amount(unit.count) > max_magnitude }
+  claim if fails :inexact_fraction(_) { not part.is_exact() }
+
+  proof multiplies_by_halves(number, if is_split { unit.size * day_of_24_hours } else { unit.size })
+  whole = (number.whole_value() else fail :overflow) * unit.size
+  if not is_split {
+    fraction = number.fraction_times(unit.size) else fail :inexact_fraction(unit.count)
+    return (whole + fraction, 0)
+  }
+
+  nanoseconds =
+    number.fraction_times(unit.size * day_of_24_hours) else fail :inexact_fraction(:nanoseconds)
+  (whole + nanoseconds / day_of_24_hours, nanoseconds % day_of_24_hours)
 }
 
 // Moves one count further from zero, or returns none if it would overflow.
