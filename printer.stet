@@ -163,17 +163,18 @@ fn terms_in(span: Span, style: Style, words: Vocabulary) -> List<Term> {
 
   if span == Span.zero() { return [Term.zero(:second)] }
   months = split_without_zeros(span, :months, words.units_of(:months))
-  var days = split_without_zeros(span, :days, words.units_of(:days))
+  days = split_without_zeros(span, :days, words.units_of(:days))
   time = split_without_zeros(span, :nanoseconds, words.units_of(:nanoseconds))
+  proof splits_describe(months, days, time, span)
+  var terms = months + days + time
   if days.is_empty()
       and months.last() is some(before)
       and time.first() is some(after)
       and needs_zero_days(before, after, style, words) {
-    days.push(Term.zero(:day))
+    terms.insert(months.size, Term.zero(:day))
   }
 
-  proof splits_describe(months, days, time, span)
-  months + days + time
+  terms
 }
 
 // Whether the reader would doubt one of two terms if nothing stood between them. It refuses 1y6m,

@@ -28,7 +28,9 @@ fn Reader.read_clock(edit self, sign: Sign, first: Number, marks: Marks, start: 
   claim @follows(expected, succeeds)
   claim if fails error { error.points_into(@scanner.text) }
 
-  var fields: List<Number> = [first]
+  var fields = List<Number>()
+  fields.reserve(3)
+  fields.push(first)
   while @scanner.rest.starts_with(":") {
     invariant @reading() == before.at(@scanner.rest)
     invariant 1 <= fields.size <= 3 and (fields.size > 1 or @scanner.rest.starts_with(":"))
