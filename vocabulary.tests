@@ -121,7 +121,7 @@ fn plain_meaning(listed: [(Text, Meaning)], typed: Str, ignores_capitals: Bool) 
 }
 
 // Returns 30 words, shared among the units, the joiners and the words for one, and their table.
-fn close_table(edit rng: Rng, units: [Unit]) -> (List<(Text, Meaning)>, Vocabulary) {
+fn table_of_close_capitals(edit rng: Rng, units: [Unit]) -> (List<(Text, Meaning)>, Vocabulary) {
   var listed = List<(Text, Meaning)>()
   meanings: List<Meaning> = units.map(unit => Meaning.unit(unit)) + [:joiner, :one]
   while listed.size < 30 {
@@ -142,7 +142,7 @@ fn close_table(edit rng: Rng, units: [Unit]) -> (List<(Text, Meaning)>, Vocabula
 
 test "words that differ in little but their capitals match as the model says" (seed: u64) {
   var rng = random.new(seed)
-  (listed, words) = close_table(edit rng, needed_units)
+  (listed, words) = table_of_close_capitals(edit rng, needed_units)
   for (word, _) in listed {
     for typed in [word, unicode.upper(word), unicode.lower(word), close_word(edit rng)] {
       for ignores_capitals in [false, true] {
@@ -155,7 +155,7 @@ test "words that differ in little but their capitals match as the model says" (s
 
 test "a word for months or minutes is doubtful just if it begins a word for the other" (seed: u64) {
   var rng = random.new(seed)
-  (listed, words) = close_table(edit rng, needed_units + [:minute])
+  (listed, words) = table_of_close_capitals(edit rng, needed_units + [:minute])
   for (word, _) in listed {
     for typed in [word, unicode.upper(word), unicode.lower(word), unicode.nfd(word)] {
       some(:unit(unit)) = words.meaning(typed, ignores_capitals: true) else continue

@@ -1,19 +1,21 @@
 // Texts in which several rules meet, so that it matters which of them comes first.
 
 import timespan { Marks, Options, Span, english }
-import ./helpers { counts, counts_with, french, full_german, refusal, refusal_with, second }
+import ./helpers {
+  counts, counts_with, french, german, german_counts, german_refusal, ignoring_capitals, refusal,
+  refusal_with, second,
+}
 
 test "a word for months is doubted beside words for one, in any capitals" {
-  options = Options { ignores_capitals: true }
-  expect refusal_with(full_german(), "ein Tag und ein m", options)
+  expect refusal_with(german(), "ein Tag und ein m", ignoring_capitals)
     == (:ambiguous_unit, "ein Tag und ein [m]")
-  expect refusal_with(full_german(), "5M, eine Sekunde", options)
+  expect refusal_with(german(), "5M, eine Sekunde", ignoring_capitals)
     == (:ambiguous_unit, "5[M], eine Sekunde")
 }
 
 test "a word for months is doubted between grouped numbers, but not beside a clock" {
-  expect refusal_with(full_german(), "1.000 M 2.000 s") == (:ambiguous_unit, "1.000 [M] 2.000 s")
-  expect counts_with(full_german(), "2 Tage 6 M 1:00:00") == (6, 2, 3600 * second)
+  expect german_refusal("1.000 M 2.000 s") == (:ambiguous_unit, "1.000 [M] 2.000 s")
+  expect german_counts("2 Tage 6 M 1:00:00") == (6, 2, 3600 * second)
 }
 
 test "a split day counts as days beside a doubtful word" {
@@ -29,9 +31,8 @@ test "another fault is blamed before a doubtful word for minutes" {
 }
 
 test "a decimal comma can't start a number after a joiner, or after a part with a word for one" {
-  expect refusal_with(full_german(), "1 Std und ,5 Min") == (:expected_number, "1 Std und [,]5 Min")
-  expect refusal_with(full_german(), "1 Std, ein Tag ,5 s")
-    == (:expected_number, "1 Std, ein Tag [,]5 s")
+  expect german_refusal("1 Std und ,5 Min") == (:expected_number, "1 Std und [,]5 Min")
+  expect german_refusal("1 Std, ein Tag ,5 s") == (:expected_number, "1 Std, ein Tag [,]5 s")
 }
 
 test "a first minus covers later words, and a zero's sign counts in ISO 8601" {
@@ -52,12 +53,12 @@ test "groups, split days, capitals, a word for one and a minus work together" {
 
 // A bad number covers the whole clock, and an ambiguous comma only comes after the field.
 test "a clock's bad field is blamed after a bad number, and before an ambiguous comma" {
-  expect refusal_with(full_german(), "1:00:75.5") == (:bad_number, "[1:00:75.5]")
+  expect german_refusal("1:00:75.5") == (:bad_number, "[1:00:75.5]")
   expect refusal("1:00:75,5") == (:bad_clock, "1:00:[75],5")
   expect refusal("1:30,5") == (:ambiguous_comma, "1:30[,]5")
 }
 
 test "only plain digits can start a clock, or have an ambiguous comma" {
-  expect refusal_with(full_german(), "1.000: s") == (:missing_unit, "[1.000]: s")
+  expect german_refusal("1.000: s") == (:missing_unit, "[1.000]: s")
   expect refusal("one,5h") == (:missing_unit, "[one],5h")
 }

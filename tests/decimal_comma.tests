@@ -1,11 +1,9 @@
-import timespan { Options, Problem, Span, Style }
-import ./helpers { counts_with, full_german, hour, minute, polish, refusal_with, second }
+import timespan { Options, Span, Style }
+import ./helpers {
+  counts_with, german, german_counts, german_refusal, hour, minute, polish, refusal_with, second,
+}
 
-fn counts(text: Str) -> (Int, Int, Int) { counts_with(full_german(), text) }
-
-fn refusal(text: Str) -> (Problem, Text)? { refusal_with(full_german(), text) }
-
-test counts {
+test german_counts {
   "1,5 Stunden"      => (0, 0, 90 * minute)
   "1,500 Sekunden"   => (0, 0, 1_500_000_000)
   "0:00:01,5"        => (0, 0, 1_500_000_000)
@@ -23,7 +21,7 @@ test counts {
   "PT,5S"            => (0, 0, 500_000_000)
 }
 
-test refusal {
+test german_refusal {
   "1,5 Monate"      => (:inexact_fraction(:months), "[1,5 Monate]")
   "1.5 Stunden"     => (:bad_number, "[1.5] Stunden")
   "1,5,5 s"         => (:bad_number, "[1,5,5] s")
@@ -59,12 +57,12 @@ test "a point groups nothing unless the table says so" {
 }
 
 test "a clock with two fields may have a fraction" {
-  expect counts_with(full_german(), "1:30,5", Options { clock_start: :hours })
+  expect counts_with(german(), "1:30,5", Options { clock_start: :hours })
     == (0, 0, 90 * minute + 30 * second)
 }
 
 fn printed(style: Style) -> Text {
-  timespan.print(Span(days: -1500, nanoseconds: -90_250_000_000), style, full_german())
+  timespan.print(Span(days: -1500, nanoseconds: -90_250_000_000), style, german())
 }
 
 test printed {

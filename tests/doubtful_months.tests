@@ -3,10 +3,9 @@
 import timespan { Options, Problem, Span, Style, Unit, UnitWords, Vocabulary }
 import unicode
 import ./helpers {
-  counts_with, english_with_months, french, full_german, german, hour, minute, refusal_with, second,
+  counts_with, english_with_months, french, german, german_without_minutes_or_marks, hour,
+  ignoring_capitals, minute, refusal_with, second, spans_of_every_choice,
 }
-
-const ignoring = Options { ignores_capitals: true }
 
 fn either_way() -> Options { Options { ignores_capitals: each(false, true) } }
 
@@ -39,38 +38,36 @@ test french_counts {
 
 test "German m is doubted if capitals are ignored, and is unknown if they aren't" {
   (text, place) = each(("1 Std 30 m", "1 Std 30 [m]"), ("5m30s", "5[m]30s"))
-  expect refusal_with(full_german(), text, ignoring) == (:ambiguous_unit, place)
-  expect refusal_with(full_german(), text) == (:unknown_unit, place)
+  expect refusal_with(german(), text, ignoring_capitals) == (:ambiguous_unit, place)
+  expect refusal_with(german(), text) == (:unknown_unit, place)
 }
 
 test "German M is doubted whether or not capitals are ignored" {
-  expect refusal_with(full_german(), "1 Std 30 M", either_way())
-    == (:ambiguous_unit, "1 Std 30 [M]")
+  expect refusal_with(german(), "1 Std 30 M", either_way()) == (:ambiguous_unit, "1 Std 30 [M]")
 }
 
 test "a clock gives minutes" {
-  expect counts_with(full_german(), "5M 0:00:30", either_way()) == (5, 0, 30 * second)
+  expect counts_with(german(), "5M 0:00:30", either_way()) == (5, 0, 30 * second)
   expect counts_with(french(), "1:00 5m", Options { clock_start: :hours }) == (5, 0, hour)
   expect counts_with(french(), "0:30 5m", Options { clock_start: :minutes }) == (5, 0, 30 * second)
 }
 
 test "M is doubted in a table whose m is minutes" {
   words = english_with_months("M")
-  expect refusal_with(words, "1H30M", ignoring) == (:ambiguous_unit, "1H30[M]")
-  expect refusal_with(words, "1h30M", ignoring) == (:ambiguous_unit, "1h30[M]")
-  expect counts_with(words, "1h30m", ignoring) == (0, 0, 5400 * second)
-  expect counts_with(words, "1Y6M", ignoring) == (18, 0, 0)
-  expect counts_with(words, "1M1m", ignoring) == (1, 0, minute)
+  expect refusal_with(words, "1H30M", ignoring_capitals) == (:ambiguous_unit, "1H30[M]")
+  expect refusal_with(words, "1h30M", ignoring_capitals) == (:ambiguous_unit, "1h30[M]")
+  expect counts_with(words, "1h30m", ignoring_capitals) == (0, 0, 5400 * second)
+  expect counts_with(words, "1Y6M", ignoring_capitals) == (18, 0, 0)
+  expect counts_with(words, "1M1m", ignoring_capitals) == (1, 0, minute)
 }
 
 test "a table without minutes casts no doubt" {
-  expect counts_with(german(), "1 Std 30 M") == (30, 0, hour)
-  expect timespan.print(Span(5, 0, 30 * second), :compact, german()) == "5M30s"
+  expect counts_with(german_without_minutes_or_marks(), "1 Std 30 M") == (30, 0, hour)
+  expect timespan.print(Span(5, 0, 30 * second), :compact, german_without_minutes_or_marks())
+    == "5M30s"
 }
 
-fn in_german(style: Style) -> Text {
-  timespan.print(Span(5, 0, 30 * second), style, full_german())
-}
+fn in_german(style: Style) -> Text { timespan.print(Span(5, 0, 30 * second), style, german()) }
 
 test in_german {
   :compact => "5M0T30s"
@@ -81,7 +78,7 @@ test in_german {
 
 test "months are kept from being printed where minutes would be" {
   expect timespan.print(Span(-18, 0, -30 * second), :compact, french()) == "-1a6m0j30s"
-  expect timespan.print(Span(30, 0, hour), :compact, full_german()) == "30M1Std"
+  expect timespan.print(Span(30, 0, hour), :compact, german()) == "30M1Std"
 }
 
 // ## Any table
@@ -141,13 +138,7 @@ test "zero days are printed after months just where the text would be refused wi
   (clear, doubtful) = (row_with(:month, "Mz", 0, "Mz"), row_with(:month, "M", 0, "M"))
   (clear_words, words) = (Vocabulary(rows + [clear]), Vocabulary(rows + [doubtful]))
   with_zero = if style == :worded { "M, 0 days" } else { "M0d" }
-  for choice in 0..1 << Unit.all.size {
-    var totals = [0; 3]
-    for at, unit in Unit.all {
-      if ((choice >> at) & 1) == 1 { totals[Int(unit.count)] += sign * unit.size }
-    }
-
-    span = Span(totals[0], totals[1], totals[2])
+  for span in spans_of_every_choice(sign) {
     usual = timespan.print(span, style, clear_words)
     is_refused = refusal_with(words, usual.replace("Mz", "M")) is not none
     printed = timespan.print(span, style, words)

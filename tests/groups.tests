@@ -1,9 +1,7 @@
-import timespan { Marks, Problem, Span, Style, english }
-import ./helpers { counts_with, full_german, refusal_with, second }
+import timespan { Marks, Span, Style, english }
+import ./helpers { counts_with, german_counts, german_refusal, refusal_with, second }
 
 const grouped_english = english.with_marks(Marks { groups_thousands: true })
-
-fn german_counts(text: Str) -> (Int, Int, Int) { counts_with(full_german(), text) }
 
 test german_counts {
   "1.500 Sekunden"            => (0, 0, 1500 * second)
@@ -13,8 +11,6 @@ test german_counts {
   "1.000 T,2.000 s."          => (0, 1000, 2000 * second)
   "9.223.372.036,854775807 s" => (0, 0, Int.max_value())
 }
-
-fn german_refusal(text: Str) -> (Problem, Text)? { refusal_with(full_german(), text) }
 
 test german_refusal {
   "0.500 s"                     => (:bad_number, "[0.500] s")

@@ -1,9 +1,23 @@
 import random { Rng }
-import timespan { Marks, Options, PluralRule, Problem, Span, Unit, UnitWords, Vocabulary, english }
+import timespan {
+  Marks, Options, ParseError, PluralRule, Problem, Span, Unit, UnitWords, Vocabulary, english,
+}
 
 pub const second = 1_000_000_000
 pub const minute = 60 * second
 pub const hour = 60 * minute
+
+pub const ignoring_capitals = Options { ignores_capitals: true }
+
+// ## Reading
+
+// Either the months, days and nanoseconds of a text, or its error.
+pub type Outcome = accepted(Int, Int, Int) | refused(ParseError)
+
+pub fn outcome(text: Str, words: Vocabulary = english, options: Options = Options {}) -> Outcome {
+  span = timespan.parse(text, words, options) catch e { return :refused(e) }
+  :accepted(span.months, span.days, span.nanoseconds)
+}
 
 // Returns the months, days and nanoseconds of a text in English.
 pub fn counts(text: Str, options: Options = Options {}) -> (Int, Int, Int) {
@@ -32,10 +46,47 @@ pub fn refusal_with(
   none
 }
 
+pub fn german_counts(text: Str) -> (Int, Int, Int) { counts_with(german(), text) }
+
+pub fn german_refusal(text: Str) -> (Problem, Text)? { refusal_with(german(), text) }
+
+// ## Making inputs
+
+// Returns the total of one of each unit that's listed, with a sign of 1 or -1.
+pub fn span_of(units: [Unit], sign: Int) -> Span {
+  var totals = [0; 3]
+  for unit in units { totals[Int(unit.count)] += sign * unit.size }
+  Span(totals[0], totals[1], totals[2])
+}
+
+// Returns a span for each choice of units, which has one of each of them.
+pub fn spans_of_every_choice(sign: Int) -> List<Span> {
+  List.filled_by(1 << Unit.all.size, choice => {
+    span_of(Unit.all.filter(unit => ((choice >> Int(unit)) & 1) == 1), sign)
+  })
+}
+
 pub fn pick<T: Copy>(edit rng: Rng, items: [T]) -> T { items[rng.below(items.size)] }
 
-// This table has only some of the units.
+// ## Tables
+
+// The README's table. It has a decimal comma, groups and words for one, and its M is doubtful.
 pub fn german() -> Vocabulary {
+  rows = [
+    UnitWords { unit: :month, short: "M", singular: "Monat", plural: "Monate" },
+    UnitWords { unit: :day, short: "T", singular: "Tag", plural: "Tage", others: ["Tagen"] },
+    UnitWords { unit: :hour, short: "Std", singular: "Stunde", plural: "Stunden" },
+    UnitWords { unit: :minute, short: "Min", singular: "Minute", plural: "Minuten" },
+    UnitWords { unit: :second, short: "s", singular: "Sekunde", plural: "Sekunden" },
+  ]
+
+  Vocabulary(rows, ["und"], Marks { decimal: :comma, groups_thousands: true }, words_for_one: [
+    "ein", "eine",
+  ])
+}
+
+// It has the default marks and no words for one. With no minutes, its M isn't doubtful.
+pub fn german_without_minutes_or_marks() -> Vocabulary {
   Vocabulary(
     [
       UnitWords {
@@ -51,21 +102,6 @@ pub fn german() -> Vocabulary {
     ],
     ["und"],
   )
-}
-
-// This one has German's own way with numbers too.
-pub fn full_german() -> Vocabulary {
-  rows = [
-    UnitWords { unit: :month, short: "M", singular: "Monat", plural: "Monate" },
-    UnitWords { unit: :day, short: "T", singular: "Tag", plural: "Tage" },
-    UnitWords { unit: :hour, short: "Std", singular: "Stunde", plural: "Stunden" },
-    UnitWords { unit: :minute, short: "Min", singular: "Minute", plural: "Minuten" },
-    UnitWords { unit: :second, short: "s", singular: "Sekunde", plural: "Sekunden" },
-  ]
-
-  Vocabulary(rows, ["und"], Marks { decimal: :comma, groups_thousands: true }, words_for_one: [
-    "ein", "eine",
-  ])
 }
 
 // Its m is months.

@@ -1,5 +1,5 @@
 import timespan { Span }
-import ./helpers { counts, german, hour, minute, refusal, second }
+import ./helpers { counts, german_without_minutes_or_marks, hour, minute, refusal, second }
 
 test counts {
   "P1Y2M"            => (14, 0, 0)
@@ -42,5 +42,6 @@ test refusal {
 }
 
 test "the table has no say in ISO 8601" {
-  expect timespan.parse("P1YT2M", german()) == Span(months: 12, nanoseconds: 2 * minute)
+  expect timespan.parse("P1YT2M", german_without_minutes_or_marks())
+    == Span(months: 12, nanoseconds: 2 * minute)
 }

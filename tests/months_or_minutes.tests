@@ -1,5 +1,5 @@
 import timespan { ParseError, Span, Unit, UnitWords, Vocabulary, english }
-import ./helpers { counts, hour, minute, refusal }
+import ./helpers { counts, hour, minute, outcome, refusal }
 
 test refusal {
   "1y6m"           => (:ambiguous_unit, "1y6[m]")
@@ -91,11 +91,6 @@ test "a text is read the same way, wherever its row has each word" {
       }
     }
   }
-}
-
-fn outcome(text: Str, words: Vocabulary) -> Text {
-  span = timespan.parse(text, words) catch e { return "{e}" }
-  "{span.months} {span.days} {span.nanoseconds}"
 }
 
 // Returns every list of the units that has each of them once at most.

@@ -1,5 +1,5 @@
 import timespan { Span, Style, Unit, Vocabulary, english }
-import ./helpers { german, hour, japanese, minute, second }
+import ./helpers { german_without_minutes_or_marks, hour, japanese, minute, second }
 
 fn compact(months: Int, days: Int, nanoseconds: Int) -> Text {
   timespan.print(Span(months, days, nanoseconds), :compact, english)
@@ -55,9 +55,14 @@ test iso {
 
 test "a span is printed in the units that the table has" {
   span = Span(months: 14, days: 1, nanoseconds: hour + 90 * second + 250_000_000)
-  expect timespan.print(span, :worded, german()) == "14 Monate, 1 Tag, 1 Stunde und 90.25 Sekunden"
+  expect timespan.print(span, :worded, german_without_minutes_or_marks())
+    == "14 Monate, 1 Tag, 1 Stunde und 90.25 Sekunden"
   expect timespan.print(span, :compact, japanese()) == "1年2か月1日1時間1分30.25秒"
-  expect timespan.print(Span(nanoseconds: 1_500_000_000), :worded, german()) == "1.5 Sekunden"
+  expect timespan.print(
+    Span(nanoseconds: 1_500_000_000),
+    :worded,
+    german_without_minutes_or_marks(),
+  ) == "1.5 Sekunden"
 }
 
 test "what's too small for the table's units is a fraction of the smallest" {

@@ -1,7 +1,9 @@
 import random { Rng }
 import timespan { Marks, Options, PluralRule, Span, Style, Unit, UnitWords, Vocabulary, english }
 import unicode
-import ./helpers { full_german, german, japanese, pick, polish }
+import ./helpers {
+  german, german_without_minutes_or_marks, japanese, pick, polish, span_of, spans_of_every_choice,
+}
 
 fn expect_reads_back(span: Span, words: Vocabulary, options: Options = Options {}) {
   for style in Style.all {
@@ -10,7 +12,7 @@ fn expect_reads_back(span: Span, words: Vocabulary, options: Options = Options {
 }
 
 test "any span reads back, whatever the options" (span: Span, options: Options) {
-  for words in [english, german(), full_german(), japanese(), polish()] {
+  for words in [english, german_without_minutes_or_marks(), german(), japanese(), polish()] {
     expect_reads_back(span, words, options)
   }
 }
@@ -25,21 +27,12 @@ test "any span reads back, with any marks and plural rule" (
 
 // Generated counts are seldom round, so this one makes spans that have only a few of the units.
 test "every choice of units reads back" {
-  for choice in 0..1 << Unit.all.size {
-    var totals = [0; 3]
-    for at, unit in Unit.all {
-      if ((choice >> at) & 1) == 1 { totals[Int(unit.count)] += unit.size }
-    }
-
-    for sign in [1, -1] {
-      expect_reads_back(Span(sign * totals[0], sign * totals[1], sign * totals[2]), english)
-    }
-  }
+  for span in spans_of_every_choice(sign: each(1, -1)) { expect_reads_back(span, english) }
 }
 
 test "the largest spans read back" {
   end = each(Int.min_value(), Int.max_value())
-  for words in [english, german(), full_german(), japanese(), polish()] {
+  for words in [english, german_without_minutes_or_marks(), german(), japanese(), polish()] {
     expect_reads_back(Span(end, end, end), words)
   }
 }
@@ -86,7 +79,7 @@ fn word_near(edit rng: Rng, word: Str) -> Text {
 
 // Starts from English with some units left out, and then changes every word that's printed, a few
 // times over. A change that the table refuses is undone.
-fn close_table(edit rng: Rng) -> (List<UnitWords>, List<Text>) {
+fn rows_with_close_words(edit rng: Rng) -> (List<UnitWords>, List<Text>) {
   var rows = timespan.english_rows()
     .filter(row => { row.unit is :month | :day | :second or rng.chance(0.7) })
 
@@ -132,15 +125,13 @@ fn accepts(rows: [UnitWords], joiners: [Text], words_for_one: [Text] = []) -> Bo
 
 // A 1 takes the singular, and a 2 the few word or the plural.
 fn span_of_few_units(edit rng: Rng) -> Span {
-  var totals = [0; 3]
   sign = pick(edit rng, [1, -1])
+  var units = List<Unit>()
   for unit in Unit.all {
-    if rng.chance(0.3) {
-      totals[Int(unit.count)] += sign * unit.size * rng.between(1, 2)
-    }
+    if rng.chance(0.3) { units.grow_by(rng.between(1, 2), unit) }
   }
 
-  Span(totals[0], totals[1], totals[2])
+  span_of(units, sign)
 }
 
 test "a span reads back when words are close and units are left out" (
@@ -151,7 +142,7 @@ test "a span reads back when words are close and units are left out" (
   options: Options,
 ) {
   var rng = random.new(seed)
-  (rows, joiners) = close_table(edit rng)
+  (rows, joiners) = rows_with_close_words(edit rng)
   ones =
     List.filled_by(4, _ => word_near(edit rng, "PT")).filter(one => accepts(rows, joiners, [one]))
   words = Vocabulary(rows, joiners, marks, rule, ones)
@@ -168,7 +159,7 @@ test "a span reads back when words are close and units are left out" (
 test "the close tables are as awkward as they're meant to be" {
   var rng = random.new(1), with_both = 0, with_doubt = [0; 2]
   for _ in 0..60 {
-    (rows, joiners) = close_table(edit rng)
+    (rows, joiners) = rows_with_close_words(edit rng)
     has_prefix = rows.any(a => rows.any(b => a.unit != b.unit and a.short.starts_with(b.short)))
     if has_prefix and rows.size < Unit.all.size { with_both += 1 }
 

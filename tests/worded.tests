@@ -1,5 +1,7 @@
 import timespan { ParseError, Span, english }
-import ./helpers { counts, german, hour, japanese, minute, refusal, second }
+import ./helpers {
+  counts, german_without_minutes_or_marks, hour, japanese, minute, refusal, second,
+}
 
 test counts {
   "1h30m"                          => (0, 0, 90 * minute)
@@ -54,9 +56,13 @@ test refusal {
 }
 
 test "only the application's own words are read" {
-  expect timespan.parse("2 Monaten und 1 Std.", german()) == Span(months: 2, nanoseconds: hour)
+  expect timespan.parse("2 Monaten und 1 Std.", german_without_minutes_or_marks())
+    == Span(months: 2, nanoseconds: hour)
   expect timespan.parse("1時間30分", japanese()) == Span(nanoseconds: 90 * minute)
-  expect timespan.parse("1h", german()) fails ParseError { problem: :unknown_unit, .. }
+  expect timespan.parse("1h", german_without_minutes_or_marks()) fails ParseError {
+    problem: :unknown_unit,
+    ..,
+  }
 }
 
 test "an error's message says where and why" {

@@ -1,5 +1,7 @@
 import timespan { Marks, Span, Style, Vocabulary, english }
-import ./helpers { counts, counts_with, full_german, hour, minute, refusal, refusal_with }
+import ./helpers {
+  counts, counts_with, german_counts, german_refusal, hour, minute, refusal, refusal_with,
+}
 
 test counts {
   "an hour and 30 minutes"      => (0, 0, 90 * minute)
@@ -34,9 +36,9 @@ test refusal {
 }
 
 test "only the table's own words for one are read" {
-  expect counts_with(full_german(), "eine Stunde und 30 Minuten") == (0, 0, 90 * minute)
-  expect counts_with(full_german(), "Ein Monat, ein Tag") == (1, 1, 0)
-  expect refusal_with(full_german(), "one Tag") == (:expected_number, "[one] Tag")
+  expect german_counts("eine Stunde und 30 Minuten") == (0, 0, 90 * minute)
+  expect german_counts("Ein Monat, ein Tag") == (1, 1, 0)
+  expect german_refusal("one Tag") == (:expected_number, "[one] Tag")
   expect refusal_with(Vocabulary(timespan.english_rows()), "a day") == (:expected_number, "[a] day")
 }
 
