@@ -1,4 +1,5 @@
 import random { Rng }
+import ./tests/helpers { english_rows_without, english_with, with_word }
 
 fn unit_of(word: Str) -> Unit? {
   if english.meaning(word) is some(:unit(unit)) { unit } else { none }
@@ -17,12 +18,6 @@ test unit_of {
   ""      => none
 }
 
-fn english_with(word: Str, unit: Unit) -> Vocabulary {
-  var rows = english_rows()
-  rows[Int(unit)].others.push(word)
-  Vocabulary(rows, ["and"])
-}
-
 test "short words can differ by case alone" {
   words = english_with("M", :month)
   expect words.meaning("M") == :unit(:month) and words.meaning("m") == :unit(:minute)
@@ -35,11 +30,9 @@ test "an accent matches however it was typed" {
 
 test "capitals that are spelled differently have to be listed" {
   (word, capitals) = each(("yıl", "YIL"), ("μήνες", "ΜΗΝΕΣ"))
-  var rows = english_rows()
-  rows[Int(Unit.year)].others.push(word)
+  rows = with_word(english_rows(), word, :year)
   expect Vocabulary(rows).meaning(capitals) is none
-  rows[Int(Unit.year)].others.push(capitals)
-  expect Vocabulary(rows).meaning(capitals) == :unit(:year)
+  expect Vocabulary(with_word(rows, capitals, :year)).meaning(capitals) == :unit(:year)
 }
 
 test "a word can't have two meanings" {
@@ -62,7 +55,7 @@ test "a table has one row at most for a unit" {
 
 test "only months, days and seconds have to be in a table" {
   unit = each(Unit.all)
-  rows = english_rows().filter(row => row.unit != unit)
+  rows = english_rows_without([unit])
   if unit is :month | :day | :second {
     expect Vocabulary(rows) fails :missing_unit(unit)
   } else {
@@ -70,20 +63,14 @@ test "only months, days and seconds have to be in a table" {
   }
 }
 
-fn english_with_few(word: Str, unit: Unit) -> Vocabulary {
-  var rows = english_rows()
-  rows[Int(unit)].few = word
-  Vocabulary(rows, ["and"])
-}
-
 test "a few word is matched and checked like the row's other words" {
-  expect english_with_few("sekundy", :second).meaning("SEKUNDY") == :unit(:second)
-  expect english_with_few("sy", :second).meaning("SY") is none
-  expect english_with_few("seconds", :second) succeeds
-  expect english_with_few("days", :second) fails :two_meanings("days")
-  expect english_with_few("and", :second) fails :two_meanings("and")
-  expect english_with_few("", :second) fails :not_a_word("")
-  expect english_with_few("sek.", :second) fails :not_a_word("sek.")
+  expect english_with("sekundy", :second, :few).meaning("SEKUNDY") == :unit(:second)
+  expect english_with("sy", :second, :few).meaning("SY") is none
+  expect english_with("seconds", :second, :few) succeeds
+  expect english_with("days", :second, :few) fails :two_meanings("days")
+  expect english_with("and", :second, :few) fails :two_meanings("and")
+  expect english_with("", :second, :few) fails :not_a_word("")
+  expect english_with("sek.", :second, :few) fails :not_a_word("sek.")
 }
 
 test "a word for one is checked like the other words" {
@@ -95,8 +82,7 @@ test "a word for one is checked like the other words" {
 }
 
 test "a word for one can't be a unit too" {
-  var rows = english_rows()
-  rows[Int(Unit.year)].others.push("an")
+  rows = with_word(english_rows(), "an", :year)
   expect Vocabulary(rows, words_for_one: ["an"]) fails :two_meanings("an")
   expect Vocabulary(rows).meaning("an") == :unit(:year)
 }

@@ -1,6 +1,7 @@
-import timespan { Marks, Options, ParseError, Span, Style, Unit, UnitWords, Vocabulary, english }
+import timespan { Marks, Options, ParseError, Span, Style, UnitWords, Vocabulary, english }
 import ./helpers {
-  counts, counts_with, german, hour, ignoring_capitals, minute, refusal, refusal_with, second,
+  counts, counts_with, english_with, german, hour, ignoring_capitals, minute, refusal, refusal_with,
+  second, with_word,
 }
 
 fn caseless_counts(text: Str) -> (Int, Int, Int) { counts(text, ignoring_capitals) }
@@ -72,19 +73,12 @@ test "a Russian table is read in capitals" {
 }
 
 test "few words, joiners and words for one are read in capitals" {
-  var rows = timespan.english_rows()
-  rows[Int(Unit.second)].few = "sy"
+  rows = with_word(timespan.english_rows(), "sy", :second, :few)
   words = Vocabulary(rows, ["et"], words_for_one: ["Un", "pt"])
   expect counts_with(words, "UN H ET 2 SY", ignoring_capitals) == (0, 0, hour + 2 * second)
   expect counts_with(words, "PT H Et un M", ignoring_capitals) == (0, 0, 61 * minute)
   expect counts_with(words, "PT2H ", ignoring_capitals) == (0, 0, 2 * hour)
   expect refusal_with(words, "1 ET 2S", ignoring_capitals) == (:missing_unit, "[1] ET 2S")
-}
-
-fn english_with(word: Str, unit: Unit) -> Vocabulary {
-  var rows = timespan.english_rows()
-  rows[Int(unit)].others.push(word)
-  Vocabulary(rows)
 }
 
 test "a word matches however its accents are typed, and however long its capitals are" {
@@ -114,10 +108,8 @@ test "an error's place is as typed, after a capital with more or fewer bytes tha
 }
 
 test "words that differ only in capitals keep their meanings" (span: Span, style: Style) {
-  var rows = timespan.english_rows()
-  rows[Int(Unit.year)].short = "Y"
-  rows[Int(Unit.month)].short = "M"
-  words = Vocabulary(rows, ["y"])
+  rows = with_word(timespan.english_rows(), "Y", :year, :short)
+  words = Vocabulary(with_word(rows, "M", :month, :short), ["y"])
   expect counts_with(words, "1Y 2M 3D y 4m", ignoring_capitals) == (14, 3, 4 * minute)
   expect refusal_with(words, "1H30M", ignoring_capitals) == (:ambiguous_unit, "1H30[M]")
   expect refusal_with(words, "1H Y 2S", ignoring_capitals) == (:expected_number, "1H [Y] 2S")

@@ -3,8 +3,8 @@
 import timespan { Options, Problem, Span, Style, Unit, UnitWords, Vocabulary }
 import unicode
 import ./helpers {
-  counts_with, english_with_months, french, german, german_without_minutes_or_marks, hour,
-  ignoring_capitals, minute, refusal_with, second, spans_of_every_choice,
+  counts_with, english_rows_without, english_with, french, german, german_without_minutes_or_marks,
+  hour, ignoring_capitals, minute, refusal_with, second, spans_of_every_choice,
 }
 
 fn either_way() -> Options { Options { ignores_capitals: each(false, true) } }
@@ -53,7 +53,7 @@ test "a clock gives minutes" {
 }
 
 test "M is doubted in a table whose m is minutes" {
-  words = english_with_months("M")
+  words = english_with("M", :month, :short)
   expect refusal_with(words, "1H30M", ignoring_capitals) == (:ambiguous_unit, "1H30[M]")
   expect refusal_with(words, "1h30M", ignoring_capitals) == (:ambiguous_unit, "1h30[M]")
   expect counts_with(words, "1h30m", ignoring_capitals) == (0, 0, 5400 * second)
@@ -109,7 +109,7 @@ fn row_with(unit: Unit, word: Str, place: Int, filler: Str) -> UnitWords {
 // This goes by what a writer could have meant, and not by the reader's rule.
 test "minutes in a longer time are never read as months, however their word is cut short" {
   word = each("Minute", "хвилина", "分钟")
-  others = timespan.english_rows().filter(row => row.unit is not :month | :minute)
+  others = english_rows_without([:month, :minute])
   minutes = row_with(:minute, word, each(0..5), "x")
   place = each(0..5)
   options = either_way()
@@ -134,7 +134,7 @@ test "minutes in a longer time are never read as months, however their word is c
 test "zero days are printed after months just where the text would be refused without them" {
   style = each(Style.all)
   sign = each(1, -1)
-  rows = timespan.english_rows().filter(row => row.unit != :month)
+  rows = english_rows_without([:month])
   (clear, doubtful) = (row_with(:month, "Mz", 0, "Mz"), row_with(:month, "M", 0, "M"))
   (clear_words, words) = (Vocabulary(rows + [clear]), Vocabulary(rows + [doubtful]))
   with_zero = if style == :worded { "M, 0 days" } else { "M0d" }

@@ -1,6 +1,7 @@
 import random { Rng }
 import timespan {
   Marks, Options, ParseError, PluralRule, Problem, Span, Unit, UnitWords, Vocabulary, english,
+  english_rows,
 }
 
 pub const second = 1_000_000_000
@@ -118,13 +119,6 @@ pub fn french() -> Vocabulary {
   Vocabulary(rows, ["et"], Marks { decimal: :comma })
 }
 
-// The English rows, with another short word for months.
-pub fn english_with_months(short: Str) -> Vocabulary {
-  var rows = timespan.english_rows()
-  rows[Int(Unit.month)].short = short
-  Vocabulary(rows)
-}
-
 pub fn japanese() -> Vocabulary {
   Vocabulary([
     UnitWords { unit: :year, short: "年", singular: "年", plural: "年" },
@@ -151,4 +145,35 @@ pub fn polish(plural_rule: PluralRule = :polish) -> Vocabulary {
   ]
 
   Vocabulary(rows, ["i"], Marks { decimal: :comma }, plural_rule)
+}
+
+// ## English with changes
+
+// Where a row has a word.
+pub type Slot = short | few | others
+
+// Gives one of the rows a word, which is added to its others or replaces the one in its slot.
+pub fn with_word(
+  take rows: List<UnitWords>,
+  word: Str,
+  unit: Unit,
+  slot: Slot = :others,
+) -> List<UnitWords> {
+  edit row = rows.first_where(each => each.unit == unit) else panic("there's no row for the unit")
+  match slot {
+    :short => row.short = word
+    :few => row.few = word
+    :others => row.others.push(word)
+  }
+
+  rows
+}
+
+// The English rows with one word put in, and their joiner. This has no words for one.
+pub fn english_with(word: Str, unit: Unit, slot: Slot = :others) -> Vocabulary {
+  Vocabulary(with_word(english_rows(), word, unit, slot), ["and"])
+}
+
+pub fn english_rows_without(units: [Unit]) -> List<UnitWords> {
+  english_rows().filter(row => not units.has(row.unit))
 }

@@ -2,9 +2,9 @@
 
 import big { Integer, Nat }
 import random { Rng }
-import timespan { ClockStart, DecimalMark, Marks, Options, Style, Unit, Vocabulary, english }
+import timespan { ClockStart, DecimalMark, Marks, Options, Style, Vocabulary, english }
 import unicode
-import ./helpers { pick }
+import ./helpers { pick, with_word }
 
 table Word     | spelling: Str | unit: Str     | count: Int | size: u64 {
   years        | "years"       | "year"        | 0          | 12
@@ -204,8 +204,7 @@ fn table_for(parts: [Part], marks: Marks) -> Vocabulary {
     return english.with_marks(marks)
   }
 
-  var rows = timespan.english_rows()
-  rows[Int(Unit.month)].others.push("mi")
+  rows = with_word(timespan.english_rows(), "mi", :month)
   Vocabulary(rows, ["and"], marks, words_for_one: ["one"])
 }
 

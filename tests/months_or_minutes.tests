@@ -1,5 +1,8 @@
-import timespan { ParseError, Span, Unit, UnitWords, Vocabulary, english }
-import ./helpers { counts, hour, minute, outcome, refusal }
+import timespan { Span, Unit, UnitWords, Vocabulary, english }
+import ./helpers {
+  counts, counts_with, english_rows_without, hour, minute, outcome, refusal, refusal_with,
+  with_word,
+}
 
 test refusal {
   "1y6m"           => (:ambiguous_unit, "1y6[m]")
@@ -28,43 +31,29 @@ test "minutes are kept from being printed where months would be" {
   expect timespan.print(span, :clock, english) == "1y 0:06:00"
 }
 
+// The English rows, but with Finnish words for months.
+fn finnish_months() -> List<UnitWords> {
+  english_rows_without([:month])
+    + [UnitWords { unit: :month, short: "kk", singular: "kuukausi", plural: "kuukautta" }]
+}
+
 test "the doubt comes from the table's own words" {
-  var rows = timespan.english_rows().filter(row => row.unit != :month)
-  rows.push(UnitWords { unit: :month, short: "kk", singular: "kuukausi", plural: "kuukautta" })
-  expect timespan.parse("1y6m", Vocabulary(rows)) == Span(months: 12, nanoseconds: 6 * minute)
+  expect counts_with(Vocabulary(finnish_months()), "1y6m") == (12, 0, 6 * minute)
 }
 
 test "a table that prints Finnish and still reads English refuses 1y6m" {
-  var rows = timespan.english_rows().filter(row => row.unit != :month)
-  others: List<Text> = ["mo", "month", "months"]
-  rows.push(UnitWords {
-    unit: :month,
-    short: "kk",
-    singular: "kuukausi",
-    plural: "kuukautta",
-    others,
-  })
-
-  expect timespan.parse("1y6m", Vocabulary(rows)) fails ParseError { problem: :ambiguous_unit, .. }
+  var rows = finnish_months()
+  for word in ["mo", "month", "months"] { rows = with_word(rows, word, :month) }
+  expect refusal_with(Vocabulary(rows), "1y6m") == (:ambiguous_unit, "1y6[m]")
 }
 
 test "a few word for months casts doubt too" {
-  var rows = timespan.english_rows()
-  rows[Int(Unit.month)] = UnitWords {
-    unit: :month,
-    short: "kk",
-    singular: "kk",
-    plural: "kk",
-    few: "months",
-  }
-
-  expect timespan.parse("1y6m", Vocabulary(rows)) fails ParseError { problem: :ambiguous_unit, .. }
+  words = Vocabulary(with_word(finnish_months(), "months", :month, :few))
+  expect refusal_with(words, "1y6m") == (:ambiguous_unit, "1y6[m]")
 }
 
 test "a doubtful few word is kept from being printed where months would be" {
-  var rows = timespan.english_rows()
-  rows[Int(Unit.minute)].few = "m"
-  words = Vocabulary(rows, plural_rule: :czech)
+  words = Vocabulary(with_word(timespan.english_rows(), "m", :minute, :few), plural_rule: :czech)
   expect timespan.print(Span(12, 0, 2 * minute), :worded, words) == "1 year, 0 days, 2 m"
   expect timespan.print(Span(12, 0, 5 * minute), :worded, words) == "1 year, 5 minutes"
 }
@@ -72,7 +61,7 @@ test "a doubtful few word is kept from being printed where months would be" {
 // All of a row's words are read, so which of them get printed can't change what a text means.
 test "a text is read the same way, wherever its row has each word" {
   var rows = timespan.english_rows()
-  rows[Int(Unit.month)].others.append(["kk", "kuukausi", "kuukautta"])
+  for word in ["kk", "kuukausi", "kuukautta"] { rows = with_word(rows, word, :month) }
   usual = Vocabulary(rows)
   turn = each(0..10)
   for edit row in rows {

@@ -1,5 +1,7 @@
 import timespan { Span, Style, Unit, Vocabulary, english }
-import ./helpers { german_without_minutes_or_marks, hour, japanese, minute, second }
+import ./helpers {
+  english_rows_without, german_without_minutes_or_marks, hour, japanese, minute, second,
+}
 
 fn compact(months: Int, days: Int, nanoseconds: Int) -> Text {
   timespan.print(Span(months, days, nanoseconds), :compact, english)
@@ -66,8 +68,7 @@ test "a span is printed in the units that the table has" {
 }
 
 test "what's too small for the table's units is a fraction of the smallest" {
-  words =
-    Vocabulary(timespan.english_rows().filter(row => row.unit is not :microsecond | :nanosecond))
+  words = Vocabulary(english_rows_without([:microsecond, :nanosecond]))
   expect timespan.print(Span(nanoseconds: second + 1), :worded, words)
     == "1 second, 0.000001 milliseconds"
 }

@@ -2,7 +2,8 @@ import random { Rng }
 import timespan { Marks, Options, PluralRule, Span, Style, Unit, UnitWords, Vocabulary, english }
 import unicode
 import ./helpers {
-  german, german_without_minutes_or_marks, japanese, pick, polish, span_of, spans_of_every_choice,
+  english_rows_without, german, german_without_minutes_or_marks, japanese, pick, polish, span_of,
+  spans_of_every_choice,
 }
 
 fn expect_reads_back(span: Span, words: Vocabulary, options: Options = Options {}) {
@@ -38,10 +39,7 @@ test "the largest spans read back" {
 }
 
 test "a span reads back with any of the units left out" (span: Span, left_out: Set<Unit>) {
-  rows = timespan.english_rows().filter(row => {
-    row.unit is :month | :day | :second or not left_out.has(row.unit)
-  })
-
+  rows = english_rows_without(left_out.keys().filter(unit => unit is not :month | :day | :second))
   expect_reads_back(span, Vocabulary(rows))
 }
 
