@@ -15,6 +15,10 @@ pub const ignoring_capitals = Options { ignores_capitals: true }
 // Either the months, days and nanoseconds of a text, or its error.
 pub type Outcome = accepted(Int, Int, Int) | refused(ParseError)
 
+pub fn refused(problem: Problem, start: Size, end: Size) -> Outcome {
+  :refused(ParseError { problem, start, end })
+}
+
 pub fn outcome(text: Str, words: Vocabulary = english, options: Options = Options {}) -> Outcome {
   span = timespan.parse(text, words, options) catch e { return :refused(e) }
   :accepted(span.months, span.days, span.nanoseconds)
