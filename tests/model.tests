@@ -2,23 +2,26 @@
 
 import big { Integer, Nat }
 import random { Rng }
-import timespan { ClockStart, DecimalMark, Marks, Options, Vocabulary, english }
+import timespan {
+  ClockStart, Count, DecimalMark, Marks, Options, Problem, Unit, Vocabulary, english,
+}
 import unicode
-import ./helpers { pick, with_word }
+import ./helpers { Outcome, outcome, pick, refused, with_word }
 
-table Word     | spelling: Str | unit: Str     | count: Int | size: u64 {
-  years        | "years"       | "year"        | 0          | 12
-  months       | "mo"          | "month"       | 0          | 1
-  mi           | "mi"          | "month"       | 0          | 1
-  weeks        | "w"           | "week"        | 1          | 7
-  days         | "Days"        | "day"         | 1          | 1
-  hours        | "h"           | "hour"        | 2          | 3_600_000_000_000
-  minutes      | "min"         | "minute"      | 2          | 60_000_000_000
-  seconds      | "s"           | "second"      | 2          | 1_000_000_000
-  milliseconds | "ms"          | "millisecond" | 2          | 1_000_000
-  microseconds | "µs"          | "microsecond" | 2          | 1_000
-  nanoseconds  | "ns"          | "nanosecond"  | 2          | 1
-  m            | "m"           | "minute"      | 2          | 60_000_000_000
+// The model has its own counts and sizes, and only takes the units' names from the package.
+table Word     | spelling: Str | unit: Unit   | count: Count | size: u64 {
+  years        | "years"       | :year        | :months      | 12
+  months       | "mo"          | :month       | :months      | 1
+  mi           | "mi"          | :month       | :months      | 1
+  weeks        | "w"           | :week        | :days        | 7
+  days         | "Days"        | :day         | :days        | 1
+  hours        | "h"           | :hour        | :nanoseconds | 3_600_000_000_000
+  minutes      | "min"         | :minute      | :nanoseconds | 60_000_000_000
+  seconds      | "s"           | :second      | :nanoseconds | 1_000_000_000
+  milliseconds | "ms"          | :millisecond | :nanoseconds | 1_000_000
+  microseconds | "µs"          | :microsecond | :nanoseconds | 1_000
+  nanoseconds  | "ns"          | :nanosecond  | :nanoseconds | 1
+  m            | "m"           | :minute      | :nanoseconds | 60_000_000_000
 }
 
 table Letter | spelling: Str | word: Word {
@@ -103,39 +106,42 @@ data IsoPart { sign: Sign, number: Number, has_comma: Bool, letter: Letter }
 
 // ## The model
 
-data Fault { name: Text }
-
 type Model {
   options: Options,
   signs: List<Sign> = [],
-  units: List<Text> = [],
-  totals: List<Integer> = List.filled(3, Integer.from_int(0)),
+  units: List<Unit> = [],
+  totals: Map<Count, Int> = Map.of(Count.all, count => (count, 0)),
 }
 
 fn Model.is_negative(self) -> Bool { @signs.first()?.is_minus else false }
 
-fn Model.has_any(self, units: [Str]) -> Bool { units.any(unit => @units.has(unit)) }
+fn Model.counts(self) -> Outcome {
+  :accepted(@totals[:months], @totals[:days], @totals[:nanoseconds])
+}
 
-// The parts' units have to come down to weeks, days or hours, go straight on to the minutes, and
-// never go back to years.
+// Returns the units that come before this one, and those that come after it.
+fn Model.around(self, unit: Unit) -> ([Unit], [Unit]) {
+  at = @units.find(unit) else panic("the text has this unit")
+  (@units[..at], @units[at + 1..])
+}
+
+// With years, weeks or days but no months, the units have to come down to weeks, days or hours, go
+// straight on to the minutes, and never go back to years.
 fn Model.has_clear_minutes(self) -> Bool {
-  (before, after) = @units.join(" ").cut_text(" minute")
-  shortest = Word.all.last_where(word => before.words().has(word.unit))
-  shortest is some(:weeks | :days | :hours)
-    and before.words().last() == shortest?.unit
-    and after?.contains("year") == false
+  if @units.has(:month) or not @units.any(unit => unit is :year | :week | :day) { return true }
+  (before, after) = @around(:minute)
+  shortest = Word.all.last_where(word => before.has(word.unit))?.unit
+  shortest is some(:week | :day | :hour) and before.last() == shortest and not after.has(:year)
 }
 
 // With no minutes, nothing but years may come before the months, and no seconds or less right
 // after.
 fn Model.has_clear_months(self) -> Bool {
-  (before, after) = @units.join(" ").cut_text("month")
-  @has_any(["minute"])
-    or (before.words().all(unit => unit == "year")
-      and after?.words().first()?.ends_with("second") != true)
+  if @units.has(:minute) { return true }
+  (before, after) = @around(:month)
+  before.all(unit => unit == :year)
+    and after.first() is not some(:second | :millisecond | :microsecond | :nanosecond)
 }
-
-fn Model.counts(self) -> Text { "{@totals[0]} {@totals[1]} {@totals[2]}" }
 
 // A minus goes on no part, on every part, or where that's allowed, on the first alone.
 fn Model.sign(edit self, sign: Sign, first_covers_all: Bool) {
@@ -143,33 +149,33 @@ fn Model.sign(edit self, sign: Sign, first_covers_all: Bool) {
   minuses = @signs.count(each => each.is_minus)
   if minuses == 0 or minuses == @signs.size { return }
   if first_covers_all and @signs[1..].all(each => each == :bare) { return }
-  fail Fault { name: "mixed_signs" }
+  fail Problem.mixed_signs
 }
 
 fn Model.add(edit self, number: Number, word: Word) {
-  if @units.has(word.unit) { fail Fault { name: "repeated {word.unit}" } }
+  if @units.has(word.unit) { fail Problem.repeated_unit(word.unit) }
   @units.push(word.unit)
 
   // A number can be both inexact and too large, and then its size is blamed.
-  if number.digits / number.scale() > 1 << 63 { fail Fault { name: "overflow" } }
+  if number.digits / number.scale() > 1 << 63 { fail Problem.overflow }
   scaled = Nat.from_u64(number.digits).mul(Nat.from_u64(word.size))
   scale = Nat.from_u64(number.scale())
   whole = scaled.div_rem(scale) else panic("a power of ten isn't 0")
-  if word.count == 1 and @options.splits_days {
+  if word.count == :days and @options.splits_days {
     time = whole.remainder.mul(Nat.from_u64(86_400_000_000_000)).div_rem(scale)
       else panic("a power of ten isn't 0")
-    if not time.remainder.is_zero() { fail Fault { name: "inexact nanoseconds" } }
-    @add_to(2, time.quotient)
+    if not time.remainder.is_zero() { fail Problem.inexact_fraction(:nanoseconds) }
+    @add_to(:nanoseconds, time.quotient)
   } else if not whole.remainder.is_zero() {
-    fail Fault { name: "inexact {["months", "days", "nanoseconds"][word.count]}" }
+    fail Problem.inexact_fraction(word.count)
   }
 
   @add_to(word.count, whole.quotient)
 }
 
-fn Model.add_to(edit self, count: Int, amount: Nat) {
-  @totals[count] = @totals[count].add(Integer.from_sign_and_magnitude(@is_negative(), amount))
-  if @totals[count].to_int() is none { fail Fault { name: "overflow" } }
+fn Model.add_to(edit self, count: Count, amount: Nat) {
+  signed = Integer.from_sign_and_magnitude(@is_negative(), amount)
+  @totals[count] = Integer.from_int(@totals[count]).add(signed).to_int() else fail Problem.overflow
 }
 
 fn Model.add_clock(edit self, sign: Sign, fields: [Number]) {
@@ -177,10 +183,10 @@ fn Model.add_clock(edit self, sign: Sign, fields: [Number]) {
     _ if fields.size == 3 => [:hours, :minutes, :seconds]
     some(:hours) => [:hours, :minutes]
     some(:minutes) => [:minutes, :seconds]
-    none => fail Fault { name: "ambiguous_clock" }
+    none => fail Problem.ambiguous_clock
   }
 
-  if sign == :bare and @is_negative() { fail Fault { name: "ambiguous_sign" } }
+  if sign == :bare and @is_negative() { fail Problem.ambiguous_sign }
   @sign(sign, first_covers_all: true)
   for at, field in fields { @add(field, words[at]) }
 }
@@ -209,11 +215,12 @@ fn table_for(parts: [Part], marks: Marks) -> Vocabulary {
 }
 
 // This and the next compare the text after each of its parts, and return the last outcome.
-fn compare_worded(parts: [Part], marks: Marks, options: Options) -> Text {
+fn compare_worded(parts: [Part], marks: Marks, options: Options) -> Outcome {
   words = table_for(parts, marks)
   (point, separator) = if marks.decimal == :point { (".", ",") } else { (",", ".") }
-  var model = Model { options }, text = "", expected = ""
-  var doubtful_m: Text? = none, doubtful_mi: Text? = none
+  var model = Model { options }, text = ""
+  var expected = model.counts()
+  var doubtful_m: Outcome? = none, doubtful_mi: Outcome? = none
   for at, part in parts {
     if at > 0 { text += part.gap.spelling }
 
@@ -227,13 +234,13 @@ fn compare_worded(parts: [Part], marks: Marks, options: Options) -> Text {
     after_number = text.size
     if part.body is :amount(_, word) | :grouped(_, word) | :one(word) {
       text += if part.has_capitals { unicode.upper(word.spelling) } else { word.spelling }
-      doubt = "ambiguous_unit at {after_number}..{text.size}"
+      doubt = refused(:ambiguous_unit, after_number, text.size)
       if word == :m { doubtful_m = doubt }
       if word == :mi { doubtful_mi = doubt }
     }
 
     if at > 0 and part.gap == :late_comma and marks.decimal == :comma and text[start].is_digit() {
-      return expect_outcome(text, words, options, "expected_number at {start - 1}..{start}")
+      return expect_outcome(text, words, options, refused(:expected_number, start - 1, start))
     }
 
     if part.body is :one(_) and at > 0 and part.gap is :nothing | :space {
@@ -241,14 +248,14 @@ fn compare_worded(parts: [Part], marks: Marks, options: Options) -> Text {
         text,
         words,
         options,
-        "expected_number at {after_sign}..{after_sign + 3}",
+        refused(:expected_number, after_sign, after_sign + 3),
       )
     }
 
     if not marks.groups_thousands and text[start..].find_bytes(separator) is some(mark) {
       fault = match marks.decimal {
-        :point => "ambiguous_comma at {start + mark}..{start + mark + 1}"
-        :comma => "bad_number at {start}..{after_number}"
+        :point => refused(:ambiguous_comma, start + mark, start + mark + 1)
+        :comma => refused(:bad_number, start, after_number)
       }
 
       return expect_outcome(text, words, options, fault)
@@ -256,17 +263,15 @@ fn compare_worded(parts: [Part], marks: Marks, options: Options) -> Text {
 
     is_short_word = 1 <= text[after_number..].char_count() <= 2
     if part.has_capitals and is_short_word and not options.ignores_capitals {
-      return expect_outcome(text, words, options, "unknown_unit at {after_number}..{text.size}")
+      return expect_outcome(text, words, options, refused(:unknown_unit, after_number, text.size))
     }
 
-    model.add_part(part) catch fault {
-      return expect_outcome(text, words, options, "{fault.name} at {start}..{text.size}")
+    model.add_part(part) catch problem {
+      return expect_outcome(text, words, options, refused(problem, start, text.size))
     }
 
-    could_be_months = model.has_any(["year", "week", "day"])
-      and not model.has_any(["month"])
-      and not model.has_clear_minutes()
-    expected = if could_be_months and doubtful_m is some(fault) { fault } else { model.counts() }
+    expected = model.counts()
+    if doubtful_m is some(fault) and not model.has_clear_minutes() { expected = fault }
     if doubtful_mi is some(fault) and not model.has_clear_months() { expected = fault }
     _ = expect_outcome(text, words, options, expected)
   }
@@ -280,30 +285,31 @@ fn compare_iso(
   is_lower_case: Bool,
   marks: Marks,
   options: Options,
-) -> Text {
+) -> Outcome {
   words = english.with_marks(marks)
   var model = Model { options }, text = "{sign.spelling}P"
   if sign != :bare { model.signs.push(sign) }
 
   // A date's letter means something else after the T, so the time goes last.
-  ordered = parts.sorted_by(part => part.letter.word.count == 2)
+  ordered = parts.sorted_by(part => part.letter.word.count == :nanoseconds)
   for at, part in ordered {
-    if part.letter.word.count == 2 and not text.lower_ascii().contains("t") { text += "T" }
+    if part.letter.word.count == :nanoseconds and not text.lower_ascii().contains("t") {
+      text += "T"
+    }
+
     start = text.size
     number = part.number.written(point: if part.has_comma { "," } else { "." })
     text += part.sign.spelling + number + part.letter.spelling
     if is_lower_case { text = text.lower_ascii() }
     {
-      if at > 0 and Int(part.letter) < Int(ordered[at - 1].letter) {
-        fail Fault { name: "out_of_order" }
-      }
+      if at > 0 and Int(part.letter) < Int(ordered[at - 1].letter) { fail Problem.out_of_order }
 
       // In -P-1D the second minus might undo the first.
-      if sign.is_minus and part.sign != :bare { fail Fault { name: "mixed_signs" } }
+      if sign.is_minus and part.sign != :bare { fail Problem.mixed_signs }
       model.sign(part.sign, first_covers_all: sign.is_minus)
       model.add(part.number, part.letter.word)
-    } catch fault {
-      return expect_outcome(text, words, options, "{fault.name} at {start}..{text.size}")
+    } catch problem {
+      return expect_outcome(text, words, options, refused(problem, start, text.size))
     }
 
     _ = expect_outcome(text, words, options, model.counts())
@@ -312,33 +318,9 @@ fn compare_iso(
   model.counts()
 }
 
-fn expect_outcome(text: Str, words: Vocabulary, options: Options, expected: Str) -> Text {
+fn expect_outcome(text: Str, words: Vocabulary, options: Options, expected: Outcome) -> Outcome {
   expect (text, outcome(text, words, options)) == (text, expected)
   expected
-}
-
-fn outcome(text: Str, words: Vocabulary = english, options: Options = Options {}) -> Text {
-  span = timespan.parse(text, words, options) catch e {
-    fault = match e.problem {
-      :repeated_unit(unit) => "repeated {unit.name}"
-      :inexact_fraction(count) => "inexact {count.name}"
-      :overflow => "overflow"
-      :unknown_unit => "unknown_unit"
-      :mixed_signs => "mixed_signs"
-      :out_of_order => "out_of_order"
-      :ambiguous_clock => "ambiguous_clock"
-      :ambiguous_sign => "ambiguous_sign"
-      :ambiguous_unit => "ambiguous_unit"
-      :ambiguous_comma => "ambiguous_comma"
-      :bad_number => "bad_number"
-      :expected_number => "expected_number"
-      else => "{e.problem}"
-    }
-
-    return "{fault} at {e.start}..{e.end}"
-  }
-
-  "{span.months} {span.days} {span.nanoseconds}"
 }
 
 test "words with one leading minus agree with the model" (
@@ -411,7 +393,7 @@ fn likely_body(edit rng: Rng) -> Body {
 }
 
 // Compares a worded text and one in ISO 8601, and returns their outcomes.
-fn compare_likely(edit rng: Rng) -> List<Text> {
+fn compare_likely(edit rng: Rng) -> List<Outcome> {
   options = likely_options(edit rng)
   marks = Marks { decimal: pick(edit rng, DecimalMark.all), groups_thousands: rng.chance(0.5) }
   signs = likely_signs(edit rng, 2 + rng.below(4))
@@ -444,25 +426,25 @@ test "likely durations agree with the model" (seed: u64) {
 }
 
 test "likely durations are often read, and have every fault that the model knows" {
-  var rng = random.new(1), outcomes = List<Text>()
+  var rng = random.new(1), outcomes = List<Outcome>()
   for _ in 0..2000 { outcomes.append(compare_likely(edit rng)) }
-  expect outcomes.count(each => not each.contains(" at ")) > outcomes.size / 4
-  for fault in [
-    "repeated",
-    "inexact months",
-    "inexact days",
-    "inexact nanoseconds",
-    "overflow",
-    "mixed_signs",
-    "out_of_order",
-    "ambiguous_clock",
-    "ambiguous_sign",
-    "ambiguous_unit",
-    "ambiguous_comma",
-    "bad_number",
-    "expected_number",
-    "unknown_unit",
-  ] {
-    expect outcomes.count(each => each.starts_with(fault)) >= 10
-  }
+  expect outcomes.count(each => each is :accepted(_, _, _)) > outcomes.size / 4
+  problems = outcomes.filter_map(each => if each is :refused(error) { error.problem } else { none })
+  expect problems.count(each => each is :repeated_unit(_)) >= 10
+  known: List<Problem> = [
+    :inexact_fraction(:months),
+    :inexact_fraction(:days),
+    :inexact_fraction(:nanoseconds),
+    :overflow,
+    :mixed_signs,
+    :out_of_order,
+    :ambiguous_clock,
+    :ambiguous_sign,
+    :ambiguous_unit,
+    :ambiguous_comma,
+    :bad_number,
+    :expected_number,
+    :unknown_unit,
+  ]
+  for problem in known { expect problems.count(each => each == problem) >= 10 }
 }
