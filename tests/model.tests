@@ -3,12 +3,15 @@
 import big { Integer, Nat }
 import random { Rng }
 import timespan {
-  ClockStart, Count, DecimalMark, Marks, Options, Problem, Unit, Vocabulary, english,
+  ClockStart, Count, DecimalMark, Marks, Options, ParseError, Problem, Unit, Vocabulary, english,
 }
 import unicode
 import ./helpers { Outcome, outcome, pick, refused, with_word }
 
-// The model has its own counts and sizes, and only takes the units' names from the package.
+// ## Parts
+
+// The model has its own counts and sizes, and only takes the units' names from the package. The
+// two doubtful words are m and mi.
 table Word     | spelling: Str | unit: Unit   | count: Count | size: u64 {
   years        | "years"       | :year        | :months      | 12
   months       | "mo"          | :month       | :months      | 1
@@ -84,13 +87,18 @@ fn Clock.fields(self) -> List<Number> {
   fields + [Number { ..@last, digits: @last.digits % (60 * @last.scale()) }]
 }
 
+fn separator_in(marks: Marks) -> Str {
+  if marks.decimal == :point { "," } else { "." }
+}
+
 type Body = amount(Number, Word) | grouped(Number, Word) | one(Word) | clock(Clock)
 
 // What comes between the sign and the unit's word.
-fn Body.number(self, point: Str, separator: Str) -> Text {
+fn Body.number(self, marks: Marks) -> Text {
+  point = if marks.decimal == :point { "." } else { "," }
   match self {
     :amount(number, _) => number.written(point: point)
-    :grouped(number, _) => number.grouped(point, separator)
+    :grouped(number, _) => number.grouped(point, separator_in(marks))
     :one(_) => "one "
     :clock(clock) => {
       fields = clock.fields()
@@ -101,10 +109,83 @@ fn Body.number(self, point: Str, separator: Str) -> Text {
   }
 }
 
+fn Body.word(self) -> Word? {
+  match self {
+    :amount(_, word) | :grouped(_, word) | :one(word) => word
+    :clock(_) => none
+  }
+}
+
 data Part { gap: Gap, sign: Sign, body: Body, has_capitals: Bool = false }
 data IsoPart { sign: Sign, number: Number, has_comma: Bool, letter: Letter }
 
-// ## The model
+// ## Writing a worded text
+
+// A part as it stands in a text. `start` is the offset of its sign, and a clock's word is empty.
+data Written { part: Part, start: Size, number: Text, word: Text }
+
+fn Written.is_first(self) -> Bool { @start == 0 }
+
+fn Written.number_start(self) -> Size { @start + @part.sign.spelling.size }
+
+fn Written.word_start(self) -> Size { @number_start() + @number.size }
+
+fn Written.end(self) -> Size { @word_start() + @word.size }
+
+fn write_worded(parts: [Part], marks: Marks) -> (Text, List<Written>) {
+  var text = "", all = List<Written>()
+  for at, part in parts {
+    if at > 0 { text += gap_before(part, parts[at - 1]) }
+    spelling = part.body.word()?.spelling else ""
+    word = if part.has_capitals { unicode.upper(spelling) } else { copy spelling }
+    written = Written { part, start: text.size, number: part.body.number(marks), word }
+    text += part.sign.spelling + written.number + written.word
+    all.push(written)
+  }
+
+  (text, all)
+}
+
+// With no gap, a number would run into a clock's last field, and "one" into the word before it.
+fn gap_before(part: Part, previous: Part) -> Str {
+  runs_on = part.body is :one(_) or (previous.body is :clock(_) and part.sign == :bare)
+  if part.gap == :nothing and runs_on { " " } else { part.gap.spelling }
+}
+
+// ## The model of how a part is written
+// Each of these fails with the error that's expected, if the part has its kind of fault.
+
+fn check_gap(written: Written, marks: Marks) {
+  if written.is_first() { return }
+  part = written.part
+  if part.body is :one(_) {
+    if part.gap is :nothing | :space {
+      start = written.number_start()
+      fail ParseError { problem: :expected_number, start, end: start + "one".size }
+    }
+  } else if part.gap == :late_comma and part.sign == :bare and marks.decimal == :comma {
+    fail ParseError { problem: :expected_number, start: written.start - 1, end: written.start }
+  }
+}
+
+fn check_groups(written: Written, marks: Marks) {
+  if marks.groups_thousands { return }
+  at = written.number.find_bytes(separator_in(marks)) else return
+  mark = written.number_start() + at
+  fail match marks.decimal {
+    :point => ParseError { problem: :ambiguous_comma, start: mark, end: mark + 1 }
+    :comma => ParseError { problem: :bad_number, start: written.start, end: written.word_start() }
+  }
+}
+
+fn check_capitals(written: Written, options: Options) {
+  is_short = 1 <= written.word.char_count() <= 2
+  if written.part.has_capitals and is_short and not options.ignores_capitals {
+    fail ParseError { problem: :unknown_unit, start: written.word_start(), end: written.end() }
+  }
+}
+
+// ## The model of what the parts add up to
 
 type Model {
   options: Options,
@@ -202,13 +283,32 @@ fn Model.add_part(edit self, part: Part) {
   @add(number, word)
 }
 
+// Takes the next part of a worded text, or fails with the first error that's expected of it.
+fn Model.read(edit self, written: Written, marks: Marks) {
+  check_gap(written, marks)
+  check_groups(written, marks)
+  check_capitals(written, @options)
+  @add_part(written.part) catch problem {
+    fail ParseError { problem, start: written.start, end: written.end() }
+  }
+}
+
+// Returns the outcome of a worded text that has these parts, once the model has read them all.
+fn Model.outcome_of(self, all: [Written]) -> Outcome {
+  misleading = all.first_where(written => match written.part.body.word() {
+    some(:m) => not @has_clear_minutes()
+    some(:mi) => not @has_clear_months()
+    else => false
+  }) else return @counts()
+
+  refused(:ambiguous_unit, misleading.word_start(), misleading.end())
+}
+
 // ## Comparing
 
 // No English word for months is doubtful, so parts that use mi get a table that has it.
 fn table_for(parts: [Part], marks: Marks) -> Vocabulary {
-  if not parts.any(part => part.body is :amount(_, :mi) | :grouped(_, :mi) | :one(:mi)) {
-    return english.with_marks(marks)
-  }
+  if not parts.any(part => part.body.word() == :mi) { return english.with_marks(marks) }
 
   rows = with_word(timespan.english_rows(), "mi", :month)
   Vocabulary(rows, ["and"], marks, words_for_one: ["one"])
@@ -217,66 +317,18 @@ fn table_for(parts: [Part], marks: Marks) -> Vocabulary {
 // This and the next compare the text after each of its parts, and return the last outcome.
 fn compare_worded(parts: [Part], marks: Marks, options: Options) -> Outcome {
   words = table_for(parts, marks)
-  (point, separator) = if marks.decimal == :point { (".", ",") } else { (",", ".") }
-  var model = Model { options }, text = ""
-  var expected = model.counts()
-  var doubtful_m: Outcome? = none, doubtful_mi: Outcome? = none
-  for at, part in parts {
-    if at > 0 { text += part.gap.spelling }
-
-    // Without a gap, the next number would run into a clock's last field.
-    if text.bytes.last()?.is_digit() == true and part.sign == :bare { text += " " }
-    if at > 0 and part.gap == :nothing and part.body is :one(_) { text += " " }
-    start = text.size
-    text += part.sign.spelling
-    after_sign = text.size
-    text += part.body.number(point, separator)
-    after_number = text.size
-    if part.body is :amount(_, word) | :grouped(_, word) | :one(word) {
-      text += if part.has_capitals { unicode.upper(word.spelling) } else { word.spelling }
-      doubt = refused(:ambiguous_unit, after_number, text.size)
-      if word == :m { doubtful_m = doubt }
-      if word == :mi { doubtful_mi = doubt }
+  (text, all) = write_worded(parts, marks)
+  var model = Model { options }
+  for at, written in all {
+    so_far = text[..written.end()]
+    model.read(written, marks) catch error {
+      return expect_outcome(so_far, words, options, :refused(error))
     }
 
-    if at > 0 and part.gap == :late_comma and marks.decimal == :comma and text[start].is_digit() {
-      return expect_outcome(text, words, options, refused(:expected_number, start - 1, start))
-    }
-
-    if part.body is :one(_) and at > 0 and part.gap is :nothing | :space {
-      return expect_outcome(
-        text,
-        words,
-        options,
-        refused(:expected_number, after_sign, after_sign + 3),
-      )
-    }
-
-    if not marks.groups_thousands and text[start..].find_bytes(separator) is some(mark) {
-      fault = match marks.decimal {
-        :point => refused(:ambiguous_comma, start + mark, start + mark + 1)
-        :comma => refused(:bad_number, start, after_number)
-      }
-
-      return expect_outcome(text, words, options, fault)
-    }
-
-    is_short_word = 1 <= text[after_number..].char_count() <= 2
-    if part.has_capitals and is_short_word and not options.ignores_capitals {
-      return expect_outcome(text, words, options, refused(:unknown_unit, after_number, text.size))
-    }
-
-    model.add_part(part) catch problem {
-      return expect_outcome(text, words, options, refused(problem, start, text.size))
-    }
-
-    expected = model.counts()
-    if doubtful_m is some(fault) and not model.has_clear_minutes() { expected = fault }
-    if doubtful_mi is some(fault) and not model.has_clear_months() { expected = fault }
-    _ = expect_outcome(text, words, options, expected)
+    _ = expect_outcome(so_far, words, options, model.outcome_of(all[..at + 1]))
   }
 
-  expected
+  model.outcome_of(all)
 }
 
 fn compare_iso(
