@@ -1,6 +1,6 @@
 // The rules that users rely on, proved of the real `parse` and `print`. Nothing imports this file.
 
-part proofs/capitals, proofs/marks, proofs/strays
+part proofs/capitals, proofs/colons_and_minuses, proofs/strays
 
 import ./grammar { Reading }
 import ./marks { Marks }
@@ -87,8 +87,8 @@ pub fn read_with_stray_mark(text: Str, words: Vocabulary, options: Options) -> S
 
   claim if has_stray(text, words.marks) and not is_iso { fails }
 
-  proof over_spaces(text, words.marks)
-  proof over_worded(grammar.first_reading(start), true, words, options)
+  proof spaces_leave_strays_unread(text, words.marks)
+  proof worded_refuses_strays(grammar.first_reading(start), true, words, options)
   timespan.parse(text, words, options)
 }
 

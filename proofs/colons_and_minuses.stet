@@ -1,4 +1,5 @@
-// Follows the colons and the minus signs of a text through the grammar.
+// Shows that each step of the grammar reads colons in pairs, unless the caller has said how a clock
+// starts, and keeps any minus that it reads.
 
 part of proved
 
@@ -7,7 +8,7 @@ proof fn colons_come_in_pairs(text: [u8], words: Vocabulary, options: Options) {
 
   claim grammar.parts_in(text, words, options) is none or text.count_of(':') % 2 == 0
 
-  in_text(text, words, options)
+  text_pairs_colons_and_keeps_minus(text, words, options)
 }
 
 proof fn minus_is_kept(text: [u8], words: Vocabulary, options: Options) {
@@ -15,10 +16,10 @@ proof fn minus_is_kept(text: [u8], words: Vocabulary, options: Options) {
     every count: Count { total(found, count) <= 0 }
   }
 
-  in_text(text, words, options)
+  text_pairs_colons_and_keeps_minus(text, words, options)
 }
 
-spec fn same_marks(text: [u8], rest: [u8]) -> Bool {
+spec fn same_colons_and_minuses(text: [u8], rest: [u8]) -> Bool {
   text.count_of(':') == rest.count_of(':') and text.count_of('-') == rest.count_of('-')
 }
 
@@ -29,8 +30,8 @@ spec fn is_signed(reading: Reading) -> Bool {
     and (reading.signs != :no_parts or reading.parts.size == 0)
 }
 
-// What holds between one reading and any later one.
-spec fn leads_to(before: Reading, after: Reading, options: Options) -> Bool {
+// This holds between one reading and any later one.
+spec fn pairs_colons_and_keeps_minus(before: Reading, after: Reading, options: Options) -> Bool {
   colons = before.rest.count_of(':') - after.rest.count_of(':')
   has_minus = before.signs.is_negative or before.rest.count_of('-') != after.rest.count_of('-')
   (options.clock_start is not none or colons % 2 == 0)
@@ -40,36 +41,43 @@ spec fn leads_to(before: Reading, after: Reading, options: Options) -> Bool {
     and (not has_minus or after.signs.is_negative or after.signs == :no_parts)
 }
 
-proof fn in_text(text: [u8], words: Vocabulary, options: Options) {
+proof fn text_pairs_colons_and_keeps_minus(text: [u8], words: Vocabulary, options: Options) {
   claim if grammar.parts_in(text, words, options) is some(found) {
     (options.clock_start is not none or text.count_of(':') % 2 == 0)
       and (text.count_of('-') == 0 or have_sign(found, true))
   }
 
   spec start = grammar.first_reading(tokens.after_spaces(text))
-  in_spaces(text)
+  spaces_have_no_colon_or_minus(text)
   if grammar.is_iso(start.rest) and not grammar.starts_with_one(start.rest, words, options) {
-    in_iso(start, options)
-    if grammar.iso(start, options) is some(end) { in_spaces(end.rest) }
+    iso_pairs_colons_and_keeps_minus(start, options)
+    if grammar.iso(start, options) is some(end) { spaces_have_no_colon_or_minus(end.rest) }
   } else {
-    in_worded(start, true, words, options)
-    if grammar.worded(start, true, words, options) is some(end) { in_spaces(end.rest) }
+    worded_pairs_colons_and_keeps_minus(start, true, words, options)
+    if grammar.worded(start, true, words, options) is some(end) {
+      spaces_have_no_colon_or_minus(end.rest)
+    }
   }
 }
 
-proof fn in_worded(before: Reading, allows_one: Bool, words: Vocabulary, options: Options) {
+proof fn worded_pairs_colons_and_keeps_minus(
+  before: Reading,
+  allows_one: Bool,
+  words: Vocabulary,
+  options: Options,
+) {
   require is_signed(before)
   decreases before.rest.size
 
   claim if grammar.worded(before, allows_one, words, options) is some(end) {
-    leads_to(before, end, options) and tokens.is_blank(end.rest)
+    pairs_colons_and_keeps_minus(before, end, options) and tokens.is_blank(end.rest)
   }
 
-  in_worded_part(before, allows_one, words, options)
+  part_pairs_colons_and_keeps_minus(before, allows_one, words, options)
   if grammar.worded_part(before, allows_one, words, options) is some(next)
       and not tokens.is_blank(next.rest) {
-    in_separator(next.rest, words, options)
-    in_worded(
+    separator_has_no_colon_or_minus(next.rest, words, options)
+    worded_pairs_colons_and_keeps_minus(
       next.at(grammar.after_separator(next.rest, words, options)),
       grammar.has_separator(next.rest, words, options),
       words,
@@ -78,40 +86,51 @@ proof fn in_worded(before: Reading, allows_one: Bool, words: Vocabulary, options
   }
 }
 
-proof fn in_worded_part(before: Reading, allows_one: Bool, words: Vocabulary, options: Options) {
+proof fn part_pairs_colons_and_keeps_minus(
+  before: Reading,
+  allows_one: Bool,
+  words: Vocabulary,
+  options: Options,
+) {
   require is_signed(before)
 
   claim if grammar.worded_part(before, allows_one, words, options) is some(next) {
-    leads_to(before, next, options)
+    pairs_colons_and_keeps_minus(before, next, options)
   }
 
   spec unsigned = tokens.after_spaces(tokens.after_sign(before.rest))
-  in_sign(before.rest)
-  in_spaces(tokens.after_sign(before.rest))
+  sign_has_no_colon_and_keeps_minus(before.rest)
+  spaces_have_no_colon_or_minus(tokens.after_sign(before.rest))
   spec sign = tokens.first_sign(before.rest)
   spec marks = words.marks
   if grammar.starts_with(unsigned, :one, words, options) {
     spec one = Numeral { whole: "1", fraction: [] }
-    in_word(unsigned)
-    in_unit(before.at(tokens.after_word(unsigned)), sign, one, words, options)
+    word_has_no_colon_or_minus(unsigned)
+    unit_pairs_colons_and_keeps_minus(
+      before.at(tokens.after_word(unsigned)),
+      sign,
+      one,
+      words,
+      options,
+    )
   } else if marks.groups_thousands and grammar.starts_with_group(unsigned, marks) {
     spec first = tokens.first_digits(unsigned)
-    unmarked(unsigned, first.size)
-    in_groups(first, unsigned[first.size..], marks)
+    prefix_has_no_colon_or_minus(unsigned, first.size)
+    groups_have_no_colon_or_minus(first, unsigned[first.size..], marks)
     if grammar.later_groups(first, unsigned[first.size..], marks) is some((numeral, rest)) {
-      in_unit(before.at(rest), sign, numeral, words, options)
+      unit_pairs_colons_and_keeps_minus(before.at(rest), sign, numeral, words, options)
     }
   } else if grammar.plain_numeral(unsigned, marks) is some((numeral, rest)) {
-    in_numeral(unsigned, grammar.points(marks))
+    numeral_has_no_colon_or_minus(unsigned, grammar.points(marks))
     if tokens.starts_with_byte(rest, ':') {
-      in_clock(before.at(rest), sign, numeral, marks, options)
+      clock_pairs_colons_and_keeps_minus(before.at(rest), sign, numeral, marks, options)
     } else {
-      in_unit(before.at(rest), sign, numeral, words, options)
+      unit_pairs_colons_and_keeps_minus(before.at(rest), sign, numeral, words, options)
     }
   }
 }
 
-proof fn in_unit(
+proof fn unit_pairs_colons_and_keeps_minus(
   before: Reading,
   sign: Sign,
   numeral: Numeral,
@@ -121,40 +140,48 @@ proof fn in_unit(
   require is_signed(before)
 
   claim if grammar.with_unit(before, sign, numeral, words, options) is some(next) {
-    leads_to(before, next, options)
+    pairs_colons_and_keeps_minus(before, next, options)
       and next.signs != :no_parts
       and (sign != :minus or next.signs.is_negative)
   }
 
-  in_spaces(before.rest)
-  in_word(tokens.after_spaces(before.rest))
+  spaces_have_no_colon_or_minus(before.rest)
+  word_has_no_colon_or_minus(tokens.after_spaces(before.rest))
 }
 
-proof fn in_groups(digits: [u8], text: [u8], marks: Marks) {
+proof fn groups_have_no_colon_or_minus(digits: [u8], text: [u8], marks: Marks) {
   decreases text.size
 
-  claim if grammar.later_groups(digits, text, marks) is some((_, rest)) { same_marks(text, rest) }
+  claim if grammar.later_groups(digits, text, marks) is some((_, rest)) {
+    same_colons_and_minuses(text, rest)
+  }
 
   if tokens.starts_with_mark(text, grammar.separators(marks))
       and tokens.first_numeral(text[1..], grammar.points(marks)) is some((group, rest)) {
-    in_numeral(text[1..], grammar.points(marks))
-    in_groups(digits + group.whole, rest, marks)
+    numeral_has_no_colon_or_minus(text[1..], grammar.points(marks))
+    groups_have_no_colon_or_minus(digits + group.whole, rest, marks)
   }
 }
 
-proof fn in_clock(before: Reading, sign: Sign, first: Numeral, marks: Marks, options: Options) {
+proof fn clock_pairs_colons_and_keeps_minus(
+  before: Reading,
+  sign: Sign,
+  first: Numeral,
+  marks: Marks,
+  options: Options,
+) {
   require is_signed(before)
 
   claim if grammar.clock(before, sign, first, marks, options) is some(next) {
-    leads_to(before, next, options)
+    pairs_colons_and_keeps_minus(before, next, options)
       and next.signs != :no_parts
       and (sign != :minus or next.signs.is_negative)
   }
 
-  in_fields([first], before.rest, marks)
+  each_field_has_one_colon([first], before.rest, marks)
 }
 
-proof fn in_fields(fields: [Numeral], text: [u8], marks: Marks) {
+proof fn each_field_has_one_colon(fields: [Numeral], text: [u8], marks: Marks) {
   require fields.size <= 3
   decreases text.size
 
@@ -167,21 +194,21 @@ proof fn in_fields(fields: [Numeral], text: [u8], marks: Marks) {
   if fields.size < 3
       and tokens.starts_with_byte(text, ':')
       and tokens.first_numeral(text[1..], grammar.points(marks)) is some((field, rest)) {
-    in_numeral(text[1..], grammar.points(marks))
-    in_fields(fields + [field], rest, marks)
+    numeral_has_no_colon_or_minus(text[1..], grammar.points(marks))
+    each_field_has_one_colon(fields + [field], rest, marks)
   }
 }
 
-proof fn in_iso(before: Reading, options: Options) {
+proof fn iso_pairs_colons_and_keeps_minus(before: Reading, options: Options) {
   require before.parts.size == 0, before.signs == :no_parts
 
   claim if grammar.iso(before, options) is some(end) {
-    leads_to(before, end, options) and tokens.is_blank(end.rest)
+    pairs_colons_and_keeps_minus(before, end, options) and tokens.is_blank(end.rest)
   }
 
   if grammar.is_iso(before.rest) {
     spec rest = tokens.after_sign(before.rest)[1..]
-    in_iso_parts(
+    iso_parts_pair_colons_and_keep_minus(
       Reading { ..before, rest, signs: grammar.iso_signs(tokens.first_sign(before.rest)) },
       false,
       options,
@@ -189,38 +216,46 @@ proof fn in_iso(before: Reading, options: Options) {
   }
 }
 
-proof fn in_iso_parts(before: Reading, was_after_t: Bool, options: Options) {
+proof fn iso_parts_pair_colons_and_keep_minus(
+  before: Reading,
+  was_after_t: Bool,
+  options: Options,
+) {
   require is_signed(before)
   decreases before.rest.size
 
   claim if grammar.iso_parts(before, was_after_t, options) is some(end) {
-    leads_to(before, end, options) and tokens.is_blank(end.rest)
+    pairs_colons_and_keeps_minus(before, end, options) and tokens.is_blank(end.rest)
   }
 
   spec has_t = not was_after_t and tokens.starts_with_letter(before.rest, 't')
   spec marked = if has_t { before.at(before.rest[1..]) } else { before }
-  in_iso_part(marked, was_after_t or has_t, options)
+  iso_part_pairs_colons_and_keeps_minus(marked, was_after_t or has_t, options)
   if grammar.iso_part(marked, was_after_t or has_t, options) is some(next)
       and not tokens.is_blank(next.rest) {
-    in_iso_parts(next, was_after_t or has_t, options)
+    iso_parts_pair_colons_and_keep_minus(next, was_after_t or has_t, options)
   }
 }
 
-proof fn in_iso_part(before: Reading, is_after_t: Bool, options: Options) {
+proof fn iso_part_pairs_colons_and_keeps_minus(
+  before: Reading,
+  is_after_t: Bool,
+  options: Options,
+) {
   require is_signed(before)
 
   claim if grammar.iso_part(before, is_after_t, options) is some(next) {
-    leads_to(before, next, options)
+    pairs_colons_and_keeps_minus(before, next, options)
   }
 
-  in_sign(before.rest)
-  in_numeral(tokens.after_sign(before.rest), ascii_set(".,"))
+  sign_has_no_colon_and_keeps_minus(before.rest)
+  numeral_has_no_colon_or_minus(tokens.after_sign(before.rest), ascii_set(".,"))
 }
 
 // ## Tokens
 
-proof fn in_separator(text: [u8], words: Vocabulary, options: Options) {
-  claim same_marks(text, grammar.after_separator(text, words, options))
+proof fn separator_has_no_colon_or_minus(text: [u8], words: Vocabulary, options: Options) {
+  claim same_colons_and_minuses(text, grammar.after_separator(text, words, options))
 
   spec spaced = tokens.after_spaces(text)
   spec rest = if grammar.has_comma(text, words.marks) {
@@ -229,49 +264,53 @@ proof fn in_separator(text: [u8], words: Vocabulary, options: Options) {
     spaced
   }
 
-  in_spaces(text)
-  if grammar.has_comma(text, words.marks) { in_spaces(spaced[1..]) }
-  in_word(rest)
-  in_spaces(tokens.after_word(rest))
+  spaces_have_no_colon_or_minus(text)
+  if grammar.has_comma(text, words.marks) { spaces_have_no_colon_or_minus(spaced[1..]) }
+  word_has_no_colon_or_minus(rest)
+  spaces_have_no_colon_or_minus(tokens.after_word(rest))
 }
 
-proof fn in_sign(text: [u8]) {
+proof fn sign_has_no_colon_and_keeps_minus(text: [u8]) {
   spec rest = tokens.after_sign(text)
 
   claim text.count_of(':') == rest.count_of(':')
   claim text.count_of('-') == rest.count_of('-') or tokens.first_sign(text) == :minus
 }
 
-proof fn in_numeral(text: [u8], points: AsciiSet) {
+proof fn numeral_has_no_colon_or_minus(text: [u8], points: AsciiSet) {
   require not points.has(':'), not points.has('-')
 
-  claim if tokens.first_numeral(text, points) is some((_, rest)) { same_marks(text, rest) }
+  claim if tokens.first_numeral(text, points) is some((_, rest)) {
+    same_colons_and_minuses(text, rest)
+  }
 
-  if tokens.first_numeral(text, points) is some((_, rest)) { unmarked(text, text.size - rest.size) }
+  if tokens.first_numeral(text, points) is some((_, rest)) {
+    prefix_has_no_colon_or_minus(text, text.size - rest.size)
+  }
 }
 
-proof fn in_spaces(text: [u8]) {
+proof fn spaces_have_no_colon_or_minus(text: [u8]) {
   decreases text.size
 
-  claim same_marks(text, tokens.after_spaces(text))
+  claim same_colons_and_minuses(text, tokens.after_spaces(text))
 
   if tokens.first_char(text) is some(char) and char.is_space() {
-    in_spaces(tokens.after_char(text))
+    spaces_have_no_colon_or_minus(tokens.after_char(text))
   }
 }
 
-proof fn in_word(text: [u8]) {
+proof fn word_has_no_colon_or_minus(text: [u8]) {
   decreases text.size
 
-  claim same_marks(text, tokens.after_word(text))
+  claim same_colons_and_minuses(text, tokens.after_word(text))
 
   if tokens.first_char(text) is some(char) and vocabulary.is_word_char(char) {
-    in_word(tokens.after_char(text))
+    word_has_no_colon_or_minus(tokens.after_char(text))
   }
 }
 
-proof fn unmarked(text: [u8], size: Int) {
+proof fn prefix_has_no_colon_or_minus(text: [u8], size: Int) {
   require 0 <= size <= text.size, every at in 0..size { text[at] != ':' and text[at] != '-' }
 
-  claim same_marks(text, text[size..])
+  claim same_colons_and_minuses(text, text[size..])
 }
