@@ -11,27 +11,20 @@
 8. Ignoring capitals has no bearing on which tables are accepted, or on what they print.
 
 ## Other rules
-- A fraction of a day is refused unless the caller sets `splits_days`, since a calendar day can last 23 or 25 hours. Each part is then split by itself, so `0.5w 0.5d` is 3 days and 24 hours.
-- A duration can't have counts of different signs, since it could never be read back.
-- A table can leave out any unit but months, days and seconds.
+- With `splits_days`, each part is split by itself, so `0.5w 0.5d` is 3 days and 24 hours.
 - A minus goes on the first part alone or on every part, so the one in `-1h 30m` covers both. A part's sign counts even if the part is zero, so `0h -30m` has mixed signs. In ISO 8601, only a minus before the P covers other parts, and they can't then have signs of their own.
 - Spaces of any kind may surround a duration, and the Unicode minus sign is a minus. Digits are ASCII.
 - Outside ISO 8601, parts may come in any order.
 - In every style, only the first number may start with its point, as in `.5h` or `PT.5S`. So `1h.30m` and `PT1H,30M` are refused. With a decimal comma, no number outside ISO 8601 may start with either mark.
-- With a decimal comma, a comma between two parts is refused if it has a space of any kind right before it and a digit right after it, as in `1 Std ,5 Min`. The error expects a number, and marks the comma. Any other comma between two parts separates them, as in `1 Std,5 Min`.
 - Where thousands are grouped, the first group has one to three digits and doesn't start with 0, and the others have three. Groups are never required, and fractions and clocks have none.
 - A bad number's error marks the whole number or clock, with its sign. If a clock has another fault in an earlier field, that's reported instead.
 - A word for one needs a space and then a unit word. One that starts with a P is read like any other, and never keeps ISO 8601 from being read.
 - A clock's first field may be any size. The others have two digits, from 00 to 59, and only the last may have a fraction. A clock counts as giving each of its units, so `1:05:30 2s` repeats seconds.
-- A word for minutes that also begins any of the table's words for months is refused if the text has years, weeks or days but no months, unless it comes right after weeks, days or hours, with no shorter unit before those and no years after it. So `3d6m` and `1h30m 3d` are read, `6m3d` and `3d6m1y` aren't, and a year and six minutes prints as `1y0d6m`.
-- A word for months is doubtful if, capitals aside, it is or begins any of the table's words for minutes. In a text with no minutes and no clock, it's refused if any unit shorter than a month comes before it, or if the part right after it is seconds or shorter. Zero days are printed after the months just where the text would otherwise be refused.
-- A doubtful word is only blamed if the text has no other fault.
 - ISO 8601 is read in either case, and any part may have a fraction. Its alternative form, `P0001-02-03`, isn't read.
 - Printing uses the longest units that the table has, so 30 days is `4w2d` in English. What's too small for them is a fraction of the smallest. ISO 8601 is printed without weeks.
 - The clock style leaves the clock out if there are months or days but no time.
-- A few word is read, matched and checked like the row's others, so it can be doubtful, or make another word so.
+- A few word is read, matched and checked like the row's other words.
 - With `ignores_capitals`, a word matches even if its capitals have another length, as `aß` and `ASS` do.
-- A spelling that the table knows without `ignores_capitals` keeps that meaning with it, wherever it stands. So if `y` is a joiner and `Y` is years, `1H Y 2S` is refused.
-- Any other spelling that matches words with different meanings is refused as a word that the table doesn't have. So if `ms` and `Ms` differ, `1MS` is an unknown unit.
+- With `ignores_capitals`, the table's own spelling wins even where only the other meaning would fit. So if `y` is a joiner and `Y` is years, `1H Y 2S` is refused.
 - The demo shows each tab or line break as one plain space, and CR LF is one line break. Its marks start under the fault and are as wide as it is on a terminal, with one mark at least.
 - The worded style puts the table's first joiner before the last part, and commas elsewhere.
