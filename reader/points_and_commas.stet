@@ -32,7 +32,7 @@ fn Reader.is_after_first_group(self, number: Number, marks: Marks) -> Bool {
     and is_before_digit(@scanner, either_mark)
 }
 
-// Reads the later groups of the number that began at `start`, and returns the whole number.
+// Reads the later groups of the number that began at `start`, and returns all of its digits.
 fn Reader.read_groups(edit self, first: Number, marks: Marks, start: Size) -> Grouped
     fails ParseError {
   proved require @is_past(start)
@@ -80,7 +80,7 @@ fn Reader.refuse_stray_mark(self, marks: Marks, start: Size) fails ParseError {
 
   if @is_in_bad_number(marks) { fail @bad_number(start) }
 
-  // These are the default marks, and some people write 1,500 for 1500, and others for 1.5.
+  // Only the default marks get this far. Some people write 1,500 for 1500, and others for 1.5.
   if is_before_digit(@scanner, ",") { fail @error_ahead(:ambiguous_comma) }
 }
 
